@@ -1,0 +1,3 @@
+# License Window Registry
+
+An HTTP service that stores rights contracts and broadcasters' usage reports. SPEC.md describes it.
