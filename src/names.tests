@@ -1,0 +1,28 @@
+test "spellings that look alike are the same name" {
+  written = each(
+    "Amélie Returns",
+    "AMÉLIE RETURNS",
+    "Ame\u{301}lie Returns",
+    " Amélie \t Returns\u{a0}",
+    "Amélie\u{a0}Re\u{200b}turns",
+  )
+
+  expect Name.read(written).key == "amélie returns"
+}
+
+test "accents and word breaks still count" {
+  expect key_of(each("Amelie Returns", "AmélieReturns")) != key_of("Amélie Returns")
+}
+
+expect Name.read(" Night Train ").text == "Night Train"
+expect Name.read(each("", " \t", "\u{200b}")) fails :blank
+expect Name.read("a".repeat(1_000)).text.size == 1_000
+expect Name.read("a".repeat(1_001)) fails :too_long
+
+test "a set keeps the first spelling of each name" {
+  names = Names.of([Name.read("FR"), Name.read("de"), Name.read("fr")])
+  expect names.texts() == ["FR", "de"]
+  expect names.has(Name.read("DE")) and not names.has(Name.read("GB"))
+  expect names.overlaps(Names.of([Name.read("GB"), Name.read("Fr")]))
+  expect not names.overlaps(Names.of([Name.read("GB")]))
+}
