@@ -1,0 +1,54 @@
+import ./samples { grant }
+
+const header = "title,territories,media,start,end,exclusive\n"
+const good_row = "Night Train,FR;DE,tv;svod,2027-01-01,2027-07-01,no\n"
+
+fn refusal_of(file: [u8]) -> Text {
+  _ = read(file) catch e { return "{e.status} {e.public_message()}" }
+  "it was read"
+}
+
+test "each row is a grant" {
+  expect read("{header}{good_row}\n,,,,,\nDay Boat,GB,tv,2027-01-01,2027-07-01,yes") == [
+    Term { line: 2, grant: grant() },
+    Term { line: 5, grant: grant("Day Boat", "GB", "tv", is_exclusive: true) },
+  ]
+}
+
+test "a spreadsheet's own layout is read" {
+  file = "\u{feff}Exclusive, End ,Start,Fee,Media,Territories,Title\r\n"
+    + "FALSE,2027-07-01, 2027-01-01,100,\"tv\r\nsvod\",\"FR, DE; fr;\", Night Train\r\n"
+  expect read(file) == [Term { line: 2, grant: grant() }]
+}
+
+test "a mistake is reported with its line" {
+  (row, reason) = each(
+    (" ,FR,tv,2027-01-01,2027-07-01,no", "title is blank"),
+    ("A,;,tv,2027-01-01,2027-07-01,no", "territories is blank"),
+    ("A,FR,,2027-01-01,2027-07-01,no", "media is blank"),
+    ("A,FR,tv,1/1/27,2027-07-01,no", "start must be a date, as in 2027-03-01"),
+    ("A,FR,tv,2027-01-01,2027-02-29,no", "end must be a date, as in 2027-03-01"),
+    ("A,FR,tv,2027-01-01,2027-01-01,no", "end must be after start"),
+    ("A,FR,tv,2027-01-01,2026-01-01,no", "end must be after start"),
+    ("A,FR,tv,2027-01-01,2027-07-01,", "exclusive must be yes or no"),
+    ("\"A,FR,tv,2027-01-01,2027-07-01,no", "a quote isn't closed"),
+  )
+
+  expect refusal_of("{header}{good_row}{row}") == "400 line 3 of the term sheet: {reason}"
+}
+
+expect refusal_of(header) == "400 the term sheet has no grants"
+expect refusal_of("") == "400 the term sheet has no column called title"
+expect refusal_of(header.replace("end", "until")) == "400 the term sheet has no column called end"
+expect refusal_of([0xff]) == "400 the term sheet isn't UTF-8 text"
+
+test "a term sheet has a limited number of grants" {
+  expect read(header + good_row.repeat(5_000)).size == 5_000
+  expect refusal_of(header + good_row.repeat(5_001))
+    == "413 a term sheet may have at most 5000 grants"
+}
+
+test "any rows are read or refused" (rows: List<u8>) {
+  outcome = refusal_of(concat([header, rows]))
+  expect outcome.starts_with("400 ") or outcome == "it was read"
+}
