@@ -1,7 +1,12 @@
-// Short ways for tests to write grants and airings.
+// Short ways for tests to write grants, airings and contracts.
 import time { Date }
+import server/attachments
+import server/saved_state
 import ./names { Name, Names }
+import ./registry { Collision, Contract, Registry }
 import ./rights { Airing, Grant, Window }
+import ./state { State }
+import ./term_sheet { Term }
 
 pub fn name(text: Str) -> Name {
   Name.read(text) catch _ { panic("that's a name") }
@@ -36,4 +41,28 @@ pub fn airing(
   date: Str = "2027-03-15",
 ) -> Airing {
   Airing { title: name(title), territory: name(territory), medium: name(medium), date: day(date) }
+}
+
+pub fn contract(document: Str) -> Contract {
+  Contract {
+    document: attachments.fake_file(document),
+    file_name: "signed.pdf",
+    term_sheet_sha256: "",
+    uploaded_by: "ann",
+    uploaded_at: Moment.epoch(),
+  }
+}
+
+// Adds a contract whose term sheet has these grants, from line 2 on.
+pub fn add_contract(edit to: Registry, id: Str, grants: [Grant]) -> List<Collision> {
+  to.add(id, contract(id), List.filled_by(grants.size, i => Term { line: i + 2, grant: grants[i] }))
+}
+
+// Returns the name of the rule in `State.rules` that refuses this edit. The routes never break one,
+// so only tests that do so on purpose would notice if a rule were weakened.
+pub fn rule_broken_by(before: State, make_edit: fn(edit State)) -> Text? {
+  var after = copy before, tx = saved_state.fake_tx("ann", Moment.epoch())
+  make_edit(edit after)
+  saved_state.run_rules(before, after, edit tx)
+  tx.broken_rule.map(broken => "{broken}")
 }

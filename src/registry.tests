@@ -1,0 +1,58 @@
+import ./samples { add_contract, contract, grant, rule_broken_by }
+import ./state { State }
+
+test "a contract is stored with its grants" {
+  var registry = Registry()
+  expect add_contract(edit registry, "a", [grant("Zed"), grant(), grant()]).is_empty()
+  expect registry.grants_in("a").map(((key, _)) => key)
+    == [("zed", "a", 2), ("night train", "a", 3), ("night train", "a", 4)]
+  expect registry.find_same_upload(contract("a")) == "a"
+  expect registry.find_same_upload(contract("b")) is none
+  expect registry.find_same_upload(Contract { ..contract("a"), term_sheet_sha256: "1" }) is none
+}
+
+test "one collision keeps out the whole contract, whichever grant is the exclusive one" {
+  var registry = Registry()
+  is_stored_exclusive = each(true, false)
+  stored = grant(is_exclusive: is_stored_exclusive)
+  expect add_contract(edit registry, "a", [stored]).is_empty()
+
+  new = grant("NIGHT TRAIN", is_exclusive: not is_stored_exclusive)
+  expect add_contract(edit registry, "b", [grant("Day Boat"), new])
+    == [Collision { line: 3, other_key: ("night train", "a", 2), other: stored }]
+  expect registry.contracts.all().keys() == ["a"]
+  expect registry.grants.all().keys() == [("night train", "a", 2)]
+}
+
+test "the grants of one term sheet can't collide with each other" {
+  var registry = Registry()
+  collisions = add_contract(edit registry, "a", [grant(is_exclusive: true), grant(), grant()])
+  expect collisions.map(found => (found.line, found.other_key.2)) == [(3, 2), (4, 2)]
+  expect registry.contracts.size() == 0 and registry.grants.size() == 0
+}
+
+// Returns the rule that refuses an edit of a registry that has one exclusive grant.
+fn rule_against(make_edit: fn(edit Registry)) -> Text? {
+  var before = State {}
+  _ = add_contract(edit before.registry, "a", [grant(is_exclusive: true)])
+  rule_broken_by(before, after => make_edit(edit after.registry))
+}
+
+test "the store refuses a grant that skipped the check for collisions" {
+  misfiled_or_not = each("night train", "another title")
+  expect rule_against(it => it.grants.put((misfiled_or_not, "a", 3), Frozen.of(grant())))
+    == "exclusive rights are never shared"
+  expect rule_against(it => it.grants.put(("b", "a", 3), Frozen.of(grant("B")))) is none
+}
+
+test "the store refuses a grant that has no contract" {
+  expect rule_against(it => it.grants.put(("b", "b", 2), Frozen.of(grant("B"))))
+    == "a grant has its signed contract"
+}
+
+test "the store keeps contracts and grants as they are" {
+  rule = "what's stored is never changed or removed"
+  expect rule_against(it => it.contracts.remove("a")) == rule
+  expect rule_against(it => it.grants.remove(("night train", "a", 2))) == rule
+  expect rule_against(it => it.grants.put(("night train", "a", 2), Frozen.of(grant()))) == rule
+}
