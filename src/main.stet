@@ -4,18 +4,21 @@
 import cores
 import settings
 import system
+import server/attachments
 import server/auth
 import server/config
 import server/http
 import server/members
 import server/saved_state
 import ./broadcasters
+import ./contracts
 import ./managers
 import ./state { database }
 
 fn add_routes(edit router: http.Router<Text>) {
   managers.add_routes(edit router)
   broadcasters.add_routes(edit router)
+  contracts.add_routes(edit router)
   router.health("/healthz", () => true)
 }
 
@@ -23,7 +26,12 @@ fn sign_in(request: http.SignInRequest) -> auth.SignIn<Text> {
   members.identify_caller(request, database.members())
 }
 
-fn main() {
+// The library's default would stop each manager at 1 GiB of contracts.
+const store_options = saved_state.Options {
+  files: attachments.Options { max_bytes_per_owner: 100 << 30 },
+}
+
+pub fn main() {
   system.private_file_modes()  // so that this machine's other users can't read what it saves
   host = settings.host("HOST") else "127.0.0.1"
   port = settings.port("PORT") else 8080
@@ -31,7 +39,7 @@ fn main() {
 
   // Check the settings first, since opening the data may upgrade it, and that can't be undone.
   http_config.validate(host)
-  with saved_state.Store = database.open() {
+  with saved_state.Store = database.open(store_options) {
     members.add_admin_from_env("ADMIN_NAME", "ADMIN_PASSWORD", database)
     cores.each(config.core_count(port), _ => {
       http.serve(

@@ -44,15 +44,15 @@ pub fn Registry.new() -> Registry { Registry {} }
 
 // A line of a term sheet, and a grant that it collides with. That one is either stored, or on an
 // earlier line of the same sheet.
-pub data Collision { line: Int, other_key: GrantKey, other: Grant }
+pub data Collision { line: Int, other: GrantKey }
 
 // Stores a contract with all of its grants, unless it returns some collisions.
 pub fn Registry.add(edit self, id: Str, take contract: Contract, terms: [Term]) -> List<Collision> {
   var grants = copy @grants, collisions = List<Collision>()
   for term in terms {
     key: GrantKey = (term.grant.title.key, id, term.line)
-    if find_collision(grants, key, term.grant) is some((other_key, other)) {
-      collisions.push(Collision { line: term.line, other_key, other })
+    if find_collision(grants, key, term.grant) is some(other) {
+      collisions.push(Collision { line: term.line, other })
     } else {
       grants.insert(key, Frozen.of(term.grant))
     }
@@ -67,10 +67,9 @@ pub fn Registry.add(edit self, id: Str, take contract: Contract, terms: [Term]) 
 }
 
 // Looks for a grant that collides with `grant`, other than the one at its own `key`.
-pub fn find_collision(grants: Grants, key: GrantKey, grant: Grant) -> (GrantKey, Grant)? {
+pub fn find_collision(grants: Grants, key: GrantKey, grant: Grant) -> GrantKey? {
   for row in grants.all().under(key.0) {
-    other = row.value()
-    if grant.collides_with(other.value) and row.key() != key { return (row.key(), other.value) }
+    if grant.collides_with(row.value().value) and row.key() != key { return row.key() }
   }
 
   none

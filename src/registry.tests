@@ -19,7 +19,7 @@ test "one collision keeps out the whole contract, whichever grant is the exclusi
 
   new = grant("NIGHT TRAIN", is_exclusive: not is_stored_exclusive)
   expect add_contract(edit registry, "b", [grant("Day Boat"), new])
-    == [Collision { line: 3, other_key: ("night train", "a", 2), other: stored }]
+    == [Collision { line: 3, other: ("night train", "a", 2) }]
   expect registry.contracts.all().keys() == ["a"]
   expect registry.grants.all().keys() == [("night train", "a", 2)]
 }
@@ -27,7 +27,7 @@ test "one collision keeps out the whole contract, whichever grant is the exclusi
 test "the grants of one term sheet can't collide with each other" {
   var registry = Registry()
   collisions = add_contract(edit registry, "a", [grant(is_exclusive: true), grant(), grant()])
-  expect collisions.map(found => (found.line, found.other_key.2)) == [(3, 2), (4, 2)]
+  expect collisions.map(found => (found.line, found.other.2)) == [(3, 2), (4, 2)]
   expect registry.contracts.size() == 0 and registry.grants.size() == 0
 }
 

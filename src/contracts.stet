@@ -1,0 +1,104 @@
+// The routes for signed contracts and their term sheets.
+import error
+import json { Json }
+import multipart
+import streams
+import server/attachments
+import server/http { Request, Response, SignedIn }
+import server/verbs { Verbs }
+import ./grants { GrantView }
+import ./registry { Collision, Contract, Registry }
+import ./state { database }
+import ./term_sheet
+import ./uploads
+
+const max_upload_bytes = 50 << 20
+
+pub fn add_routes(edit router: http.Router<Text>) {
+  large = http.Options { max_body: max_upload_bytes, time_limit: 10m, cpu: 10s }
+  router.with(large, group => group.write("POST /contracts", upload))
+  router.read("GET /contracts/:id", show)
+  router.stream("GET /contracts/:id/document", download)
+}
+
+data ContractView is Json {
+  id: Text,
+  file_name: Text,
+  uploaded_by: Text,
+  uploaded_at: Moment,
+  grants: List<GrantView>,
+}
+
+fn view(registry: Registry, id: Str) -> ContractView {
+  Contract { file_name, uploaded_by, uploaded_at, .. } = error.found(registry.contracts.get(id))
+  listed = registry.grants_in(id).map(((key, grant)) => grants.view(key, grant.value))
+  ContractView { id, file_name, uploaded_by, uploaded_at, grants: listed }
+}
+
+fn upload(manager: SignedIn<Text>, request: Request, form: multipart.Form) -> Response {
+  (document, sheet) = (uploads.file_in(form, "contract"), uploads.file_in(form, "terms"))
+  (terms, term_sheet_sha256) =
+    request.compute(() => { (term_sheet.read(sheet.content), sheet.sha256()) })
+
+  // The library deletes the document again unless the change puts it in a row.
+  var sent: Size = 0
+  attachments.create(
+    manager,
+    manager.id,
+    database.upload_folder(),
+    max_upload_bytes,
+    () => streams.next_from(document.content, edit sent),
+    database,
+    (state, tx, file) => {
+      contract = Contract {
+        document: file,
+        file_name: document.name,
+        term_sheet_sha256,
+        uploaded_by: tx.user_id,
+        uploaded_at: tx.now,
+      }
+
+      if state.registry.find_same_upload(contract) is some(earlier) {
+        return http.json_of(200, view(state.registry, earlier))
+      }
+
+      id = tx.new_id()
+      collisions = state.registry.add(id, contract, terms)
+      if collisions.is_empty() { return http.json_of(201, view(state.registry, id)) }
+
+      tx.rollback()  // Otherwise the store would record that an id had been used.
+      refusal(id, collisions)
+    },
+  )
+}
+
+// `with_contract` is left out if the other grant is in the same term sheet.
+data CollisionView is Json { line: Int, with_contract: Text?, with_line: Int }
+data Refusal is Json { error: Text, message: Text, collisions: List<CollisionView> }
+
+fn refusal(refused_id: Str, collisions: [Collision]) -> Response {
+  listed = collisions.map(collision => {
+    (_, contract, with_line) = collision.other
+    with_contract: Text? = if contract == refused_id { none } else { contract }
+    CollisionView { line: collision.line, with_contract, with_line }
+  })
+
+  message = "nothing was stored, because these grants would share exclusive rights"
+  http.json(409, json.encode(Refusal { error: "collision", message, collisions: listed }))
+}
+
+fn show(_manager: SignedIn<Text>, request: Request, id: Str) -> ContractView {
+  database.read(request, state => view(state.registry, id))
+}
+
+fn download(_manager: SignedIn<Text>, edit out: http.Stream, id: Str, request: Request) {
+  contract = error.found(database.state().registry.contracts.get(id))
+  attachments.send(
+    request,
+    database.upload_folder(),
+    contract.document,
+    "application/octet-stream",
+    contract.file_name,
+    edit out,
+  )
+}

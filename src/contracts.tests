@@ -1,0 +1,87 @@
+import tasks
+import server/scenarios {
+  count_files_containing, count_writes_containing, kill, start, stored_rows, wait,
+}
+import ./scenes { log_in, post_form, send_contract, with_server }
+
+const exclusive = "Night Train,FR;DE,tv,2027-01-01,2027-07-01,yes"
+const overlapping = "night train,DE,tv;svod,2027-06-30,2028-01-01,no"
+const unrelated = "Day Boat,DE,tv,2027-01-01,2028-01-01,no"
+
+test "a contract's grants and its signed document outlast a crash" with scenarios {
+  with_server(() => {
+    admin = log_in("admin")
+    stored = send_contract(admin, "%PDF signed", [exclusive, unrelated])
+    id = stored.text_at("id")
+    expect stored.status() == 201 and stored.int_at("grants.size") == 2
+    expect stored.json_at("grants.0")
+      == "\{\"contract\":\"{id}\","
+        + `"line":2,"title":"Night Train","territories":["FR","DE"],"media":["tv"],`
+        + `"start":"2027-01-01","end":"2027-07-01","exclusive":true}`
+
+    kill()
+    start([])
+    expect admin.get("/contracts/{id}").body == stored.body
+    expect admin.get("/contracts/{id}/document").body == "%PDF signed"
+    expect admin.get(each("/contracts/0", "/contracts/0/document")).status() == 404
+  })
+}
+
+test "a refusal says which lines collide, and with what" with scenarios {
+  with_server(() => {
+    admin = log_in("admin")
+    id = send_contract(admin, "first", [exclusive]).text_at("id")
+    refused =
+      send_contract(admin, "second", [unrelated, overlapping, unrelated.replace("no", "yes")])
+    expect refused.status() == 409 and refused.text_at("error") == "collision"
+    expect refused.json_at("collisions")
+      == "[\{\"line\":3,\"with_contract\":\"{id}\",\"with_line\":2},\{\"line\":4,\"with_line\":2}]"
+  })
+}
+
+test "the same files sent again are the same contract" with scenarios {
+  with_server(() => {
+    admin = log_in("admin")
+    first = send_contract(admin, "signed", [exclusive])
+    again = send_contract(admin, "signed", [exclusive])
+    expect again.status() == 200 and again.body == first.body
+    expect send_contract(admin, "signed", [unrelated]).status() == 201
+  })
+}
+
+test "a contract needs both of its files, and a sound term sheet" with scenarios {
+  with_server(() => {
+    admin = log_in("admin")
+    alone = post_form(admin, "/contracts", [:file("contract", "a.pdf", "", "signed")])
+    expect alone.status() == 400 and alone.contains("the form needs a file called terms")
+    expect send_contract(admin, "", [exclusive]).contains("the contract file is empty")
+    expect send_contract(admin, "signed", [exclusive, "Day Boat"]).text_at("error") == "bad_terms"
+    expect send_contract(admin, "signed", [exclusive]).status() == 201
+  })
+}
+
+test "when colliding contracts arrive together, only one is stored" with scenarios {
+  with_server(() => {
+    admin = log_in("admin")
+    statuses = simulate(only: [], () => {
+      tasks.map_index(3, i => send_contract(admin, "contract {i}", [exclusive]).status())
+    })
+
+    expect statuses.sorted() == [201, 409, 409]
+  })
+}
+
+test "a refused contract leaves no trace, in the tables or on the disk" with scenarios {
+  with_server(() => {
+    admin = log_in("admin")
+    expect send_contract(admin, "the first document", [exclusive]).status() == 201
+    rows = stored_rows()
+    expect send_contract(admin, "the second document", [unrelated, overlapping]).status() == 409
+    expect stored_rows() == rows
+
+    wait(1m)
+    expect count_files_containing("Night Train") > 0 and count_writes_containing("Day Boat") == 0
+    expect count_files_containing("the first document") == 1
+    expect count_files_containing("the second document") == 0
+  })
+}

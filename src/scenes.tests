@@ -1,0 +1,26 @@
+// Steps for the tests that run the real server, on a simulated network, disk and clock.
+import multipart
+import server/scenarios { Reply, TestClient, anonymous, as_user }
+import ./main
+
+pub fn with_server(scene: fn()) {
+  scenarios.run(main.main, settings: ["ADMIN_NAME=admin", "ADMIN_PASSWORD=admin password"], scene)
+}
+
+pub fn log_in(name: Str) -> TestClient {
+  as_user(name)
+    .with_login(anonymous().post("/login", "name={name}&password={name}+password", :form))
+}
+
+pub fn post_form(client: TestClient, path: Str, parts: [multipart.Part]) -> Reply {
+  form = multipart.encode(parts)
+  client.with_header("content-type", form.content_type).call_with_bytes("POST", path, form.body)
+}
+
+pub fn send_contract(client: TestClient, document: Str, terms: [Str]) -> Reply {
+  sheet = "title,territories,media,start,end,exclusive\n{terms.join("\n")}"
+  post_form(client, "/contracts", [
+    :file("contract", "signed.pdf", "application/pdf", document),
+    :file("terms", "terms.csv", "text/csv", sheet),
+  ])
+}
