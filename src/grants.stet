@@ -1,8 +1,15 @@
-// How replies show a grant.
+// Searching the grants, and how replies show one.
 import json { Json }
 import time { Date }
+import server/http { Request, SignedIn }
+import server/verbs { Verbs }
+import ./names
+import ./paging { PageSize, usual_page_size }
 import ./registry { GrantKey }
 import ./rights { Grant }
+import ./state { database }
+
+pub fn add_routes(edit router: http.Router<Text>) { router.read("GET /grants", search) }
 
 // `line` is where the contract's term sheet gives the grant.
 pub data GrantView is Json {
@@ -28,4 +35,19 @@ pub fn view(key: GrantKey, grant: Grant) -> GrantView {
     end: grant.window.end,
     exclusive: grant.is_exclusive,
   }
+}
+
+data Search is http.Query { title: Text = "", from: Text = "", limit: PageSize = usual_page_size }
+data Found is Json { grants: List<GrantView>, next: Text? }
+
+// Finds any part of a title, which takes a scan, since no index could.
+fn search(_manager: SignedIn<Text>, request: Request, wanted: Search) -> Found {
+  database.read(request, state => {
+    part = names.key_of(wanted.title)
+    page = state.registry.grants.all().page(wanted.from, wanted.limit, (key, grant) => {
+      if key.0.contains(part) { some(view(key, grant.value)) } else { none }
+    })
+
+    Found { grants: page.items, next: page.next }
+  })
 }

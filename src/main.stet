@@ -12,6 +12,7 @@ import server/members
 import server/saved_state
 import ./broadcasters
 import ./contracts
+import ./grants
 import ./managers
 import ./state { database }
 
@@ -19,6 +20,7 @@ fn add_routes(edit router: http.Router<Text>) {
   managers.add_routes(edit router)
   broadcasters.add_routes(edit router)
   contracts.add_routes(edit router)
+  grants.add_routes(edit router)
   router.health("/healthz", () => true)
 }
 
