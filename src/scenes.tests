@@ -1,4 +1,5 @@
 // Steps for the tests that run the real server, on a simulated network, disk and clock.
+import json
 import multipart
 import server/scenarios { Reply, TestClient, anonymous, as_user }
 import ./main
@@ -23,4 +24,16 @@ pub fn send_contract(client: TestClient, document: Str, terms: [Str]) -> Reply {
     :file("contract", "signed.pdf", "application/pdf", document),
     :file("terms", "terms.csv", "text/csv", sheet),
   ])
+}
+
+// Returns the new broadcaster's id.
+pub fn add_broadcaster(manager: TestClient, name: Str) -> Text {
+  manager.post("/broadcasters", json.object().put("name", name).finish()).text_at("id")
+}
+
+// Returns a script that signs in with a new key, and that key's id.
+pub fn add_script(manager: TestClient, broadcaster: Str) -> (TestClient, Text) {
+  made = manager.post("/broadcasters/{broadcaster}/keys", `{"label":"monthly"}`)
+  script = as_user("script").with_header("authorization", "Bearer {made.text_at("key")}")
+  (script, made.text_at("id"))
 }
