@@ -1,3 +1,5 @@
+import codec
+import sha256
 import tasks
 import server/scenarios {
   count_files_containing, count_writes_containing, kill, start, stored_rows, wait,
@@ -71,16 +73,23 @@ test "when colliding contracts arrive together, only one is stored" with scenari
   })
 }
 
+// Counts the writes to disk that have ever had this title, or this document's hash.
+fn writes_of(title: Str, document: Str) -> (Int, Int) {
+  (count_writes_containing(title), count_writes_containing(codec.hex(sha256.sha256(document))))
+}
+
 test "a refused contract leaves no trace, in the tables or on the disk" with scenarios {
   with_server(() => {
     admin = log_in("admin")
     expect send_contract(admin, "the first document", [exclusive]).status() == 201
-    rows = stored_rows()
+    stored = admin.get("/grants").body
     expect send_contract(admin, "the second document", [unrelated, overlapping]).status() == 409
-    expect stored_rows() == rows
+    expect admin.get("/grants").body == stored
 
     wait(1m)
-    expect count_files_containing("Night Train") > 0 and count_writes_containing("Day Boat") == 0
+    (title_writes, hash_writes) = writes_of("Night Train", "the first document")
+    expect title_writes > 0 and hash_writes > 0
+    expect writes_of("Day Boat", "the second document") == (0, 0)
     expect count_files_containing("the first document") == 1
     expect count_files_containing("the second document") == 0
   })

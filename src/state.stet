@@ -2,6 +2,7 @@
 import server/saved_state { Tx }
 import server/store
 import ./registry { Registry, find_collision }
+import ./report_log { ReportLog }
 
 pub type BroadcasterName = Text
   where not it.is_blank() and it.size <= 200, "must have 1 to 200 bytes"
@@ -11,6 +12,7 @@ pub data Broadcaster { name: BroadcasterName }
 pub type State {
   pub broadcasters: store.Table<Text, Broadcaster> = store.Table(),
   pub registry: Registry = Registry(),
+  pub log: ReportLog = ReportLog(),
 }
 
 pub State is store.Tables
@@ -23,12 +25,17 @@ pub State is saved_state.Stored {
 
   fn rules(before: State, after: State, edit tx: Tx) {
     // A new table won't compile until it's listed here.
-    State { broadcasters, registry } = after
+    State { broadcasters, registry, log } = after
     Registry { contracts, grants } = registry
+    ReportLog { reports, usage, rejections } = log
 
+    // The other rules look only at new rows, so they rest on this one.
     is_only_added_to = broadcasters.all_old_rows(before.broadcasters, _ => false)
       and contracts.all_old_rows(before.registry.contracts, _ => false)
       and grants.all_old_rows(before.registry.grants, _ => false)
+      and reports.all_old_rows(before.log.reports, _ => false)
+      and usage.all_old_rows(before.log.usage, _ => false)
+      and rejections.all_old_rows(before.log.rejections, _ => false)
     tx.guard_rule("what's stored is never changed or removed", is_only_added_to)
 
     has_contract = grants.all_changes(before.registry.grants, (key, _, _) => contracts.has(key.1))
@@ -41,5 +48,25 @@ pub State is saved_state.Stored {
     })
 
     tx.guard_rule("exclusive rights are never shared", no_collision)
+
+    is_covered = usage.all_changes(before.log.usage, (_, _, new) => {
+      new is some(used) and grants.get(used.grant) is some(grant) and grant.covers(used.airing)
+    })
+
+    tx.guard_rule("a stored grant covers all accepted usage", is_covered)
+    tx.guard_rule("a report is stored with all of its rows", rows_add_up(before.log, log))
   }
+}
+
+// Whether rows were added only with their report, and each new report has as many as it says.
+fn rows_add_up(before: ReportLog, after: ReportLog) -> Bool {
+  counts_match = after.reports.all_changes(before.reports, (id, _, new) => {
+    new is some(report)
+      and after.usage.count_under(id) == report.accepted
+      and after.rejections.count_under(id) == report.rejected
+  })
+
+  rows_added =
+    after.usage.size() - before.usage.size() + after.rejections.size() - before.rejections.size()
+  counts_match and after.reports.total_change(before.reports, it => it.rows_read) == rows_added
 }

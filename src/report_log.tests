@@ -1,0 +1,69 @@
+import ./samples { add_contract, airing, grant, rule_broken_by }
+import ./state { State }
+
+fn delivery(broadcaster: Str = "arte", sha256: Str = "1") -> Delivery {
+  Delivery { broadcaster, file_name: "march.csv", sha256, received_at: Moment.epoch() }
+}
+
+fn covered() -> Usage { Usage { airing: airing(), grant: ("night train", "a", 2) } }
+fn flawed() -> Rejection { :flawed(:bad_date, "A,FR,tv,soon") }
+
+fn accepted_row(take used: Usage) -> JudgedRow { JudgedRow { line: 2, verdict: :accepted(used) } }
+fn rejected_row() -> JudgedRow { JudgedRow { line: 3, verdict: :rejected(flawed()) } }
+
+test "each row is stored as usage or as a rejection" {
+  var log = ReportLog()
+  expect log.add("r", delivery(), [accepted_row(covered()), rejected_row()])
+    == Report { delivery: delivery(), rows_read: 2, accepted: 1, rejected: 1 }
+  expect log.usage.all().to_list() == [(("r", 2), covered())]
+  expect log.rejections.all().to_list() == [(("r", 3), flawed())]
+}
+
+test "a file has been counted once some of its rows are accepted" {
+  var log = ReportLog()
+  _ = log.add("r", delivery(), [rejected_row()])
+  expect log.find_counted(delivery()) is none
+
+  _ = log.add("s", delivery(), [accepted_row(covered()), rejected_row()])
+  expect log.find_counted(delivery()) is some(("s", _))
+  expect log.find_counted(each(delivery(broadcaster: "nine"), delivery(sha256: "2"))) is none
+}
+
+// Returns the rule that refuses an edit, once there's one grant and one report.
+fn rule_against(make_edit: fn(edit ReportLog)) -> Text? {
+  var before = State {}
+  _ = add_contract(edit before.registry, "a", [grant()])
+  _ = before.log.add("r", delivery(), [accepted_row(covered()), rejected_row()])
+  rule_broken_by(before, after => make_edit(edit after.log))
+}
+
+fn rule_against_accepting(used: Usage) -> Text? {
+  rule_against(log => {
+    _ = log.add("s", delivery(sha256: "2"), [accepted_row(used)])
+  })
+}
+
+test "the store refuses usage that its grant doesn't cover" {
+  rule = "a stored grant covers all accepted usage"
+  expect rule_against_accepting(covered()) is none
+  expect rule_against_accepting(Usage { ..covered(), airing: airing(date: "2027-07-01") }) == rule
+  expect rule_against_accepting(Usage { ..covered(), grant: ("night train", "a", 3) }) == rule
+}
+
+test "the store refuses a report without its rows, and rows without their report" {
+  rule = "a report is stored with all of its rows"
+  report = Report { delivery: delivery(), rows_read: 1, accepted: 0, rejected: 1 }
+  expect rule_against(log => log.reports.put("s", report)) == rule
+  expect rule_against(log => log.usage.put((each("r", "s"), 9), covered())) == rule
+  expect rule_against(log => {
+    log.reports.put("s", report)
+    log.usage.put(("s", 2), covered())
+  }) == rule
+}
+
+test "the store keeps reports and their rows as they are" {
+  rule = "what's stored is never changed or removed"
+  expect rule_against(log => log.reports.remove("r")) == rule
+  expect rule_against(log => log.usage.remove(("r", 2))) == rule
+  expect rule_against(log => log.rejections.remove(("r", 3))) == rule
+}
