@@ -15,6 +15,7 @@ import ./broadcasters
 import ./contracts
 import ./grants
 import ./managers
+import ./reports
 import ./state { database }
 
 fn add_routes(edit router: http.Router<Text>) {
@@ -22,6 +23,7 @@ fn add_routes(edit router: http.Router<Text>) {
   broadcasters.add_routes(edit router)
   contracts.add_routes(edit router)
   grants.add_routes(edit router)
+  reports.add_routes(edit router)
   router.health("/healthz", () => true)
 }
 

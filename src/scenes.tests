@@ -37,3 +37,19 @@ pub fn add_script(manager: TestClient, broadcaster: Str) -> (TestClient, Text) {
   script = as_user("script").with_header("authorization", "Bearer {made.text_at("key")}")
   (script, made.text_at("id"))
 }
+
+pub fn send_report(client: TestClient, rows: [Str]) -> Reply {
+  file = "title,territory,medium,air_date\n{rows.join("\n")}"
+  post_form(client, "/reports", [:file("report", "march.csv", "text/csv", file)])
+}
+
+// Gives `scene` a manager and a broadcaster's script, once Night Train is licensed for French TV in
+// the first half of 2027.
+pub fn with_one_grant(scene: fn(TestClient, TestClient)) {
+  with_server(() => {
+    admin = log_in("admin")
+    terms = ["Night Train,FR,tv,2027-01-01,2027-07-01,yes"]
+    expect send_contract(admin, "signed", terms).status() == 201
+    scene(admin, add_script(admin, add_broadcaster(admin, "Arte")).0)
+  })
+}

@@ -1,0 +1,97 @@
+// The routes for usage reports, which broadcasters' scripts send and managers read.
+import error
+import json { Json }
+import multipart
+import server/api_keys
+import server/http { Request, Response, SignedIn }
+import server/rate
+import server/verbs { Verbs }
+import ./broadcasters
+import ./paging { PageSize, usual_page_size }
+import ./report_file
+import ./report_log { Delivery, Report }
+import ./state { database }
+import ./uploads
+import ./usage
+
+const max_upload_bytes = 20 << 20
+
+// Stops a script that's stuck in a loop from filling the disk.
+const reports_per_broadcaster = rate.Rate { name: "reports", n: 500, per: 24h }
+
+pub fn add_routes(edit router: http.Router<Text>) {
+  // This is the only route that a broadcaster's key works on, and a manager's session doesn't.
+  for_scripts = http.Options {
+    caller_kinds: ["team_key"],
+    max_body: max_upload_bytes,
+    time_limit: 10m,
+    cpu: 10s,
+  }
+
+  router.with(for_scripts, group => group.write("POST /reports", upload))
+  router.read("GET /reports", list)
+  router.read("GET /reports/:id", show)
+}
+
+data ReportView is Json {
+  id: Text,
+  broadcaster: Text,
+  file_name: Text,
+  received_at: Moment,
+  rows_read: Int,
+  accepted: Int,
+  rejected: Int,
+}
+
+fn view(id: Str, report: Report) -> ReportView {
+  Report { delivery, rows_read, accepted, rejected } = report
+  Delivery { broadcaster, file_name, received_at, .. } = delivery
+  ReportView { id, broadcaster, file_name, received_at, rows_read, accepted, rejected }
+}
+
+fn upload(script: SignedIn<Text>, request: Request, form: multipart.Form) -> Response {
+  broadcaster = api_keys.team_of(database.members(), script)
+    else fail error.new(401, "the key has been revoked")
+  rate.enforce(reports_per_broadcaster, broadcaster)
+  file = uploads.file_in(form, "report")
+
+  // The rows are judged before the change, so that other writers don't wait for that. A grant is
+  // never removed, so what's accepted here is still covered then, which `State.rules` checks.
+  (rows, sha256) = database.read(request, state => {
+    (Frozen.of(usage.judge(state.registry.grants, report_file.read(file.content))), file.sha256())
+  })
+
+  database.write(request, script, (state, tx) => {
+    delivery = Delivery { broadcaster, file_name: file.name, sha256, received_at: tx.now }
+    if state.log.find_counted(delivery) is some((earlier_id, earlier)) {
+      return http.json_of(200, view(earlier_id, earlier))
+    }
+
+    id = tx.new_id()
+    http.json_of(201, view(id, state.log.add(id, delivery, rows.value)))
+  })
+}
+
+data Wanted is http.Query { broadcaster: Text?, from: Text = "", limit: PageSize = usual_page_size }
+data ReportList is Json { reports: List<ReportView>, next: Text? }
+
+// Lists the newest first.
+fn list(_manager: SignedIn<Text>, request: Request, wanted: Wanted) -> ReportList {
+  database.read(request, state => {
+    page = if wanted.broadcaster is some(broadcaster) {
+      broadcasters.check_exists(state, broadcaster)
+      theirs = state.log.reports.all_with_key(it => it.broadcaster, broadcaster)
+      theirs.reversed().page(wanted.from, wanted.limit, (id, report) => view(id, report))
+    } else {
+      state.log.reports.all()
+        .reversed()
+        .page(wanted.from, wanted.limit, (id, report) => view(id, report))
+    }
+
+    ReportList { reports: page.items, next: page.next }
+  })
+}
+
+fn show(_manager: SignedIn<Text>, id: Str) -> ReportView {
+  view(id, error.found(database.state().log.reports.get(id)))
+}
