@@ -15,6 +15,7 @@ import ./broadcasters
 import ./contracts
 import ./grants
 import ./managers
+import ./report_sheets
 import ./reports
 import ./state { database }
 
@@ -24,6 +25,7 @@ fn add_routes(edit router: http.Router<Text>) {
   contracts.add_routes(edit router)
   grants.add_routes(edit router)
   reports.add_routes(edit router)
+  report_sheets.add_routes(edit router)
   router.health("/healthz", () => true)
 }
 
@@ -40,12 +42,16 @@ pub fn main() {
   system.private_file_modes()  // so that this machine's other users can't read what it saves
   host = settings.host("HOST") else "127.0.0.1"
   port = settings.port("PORT") else 8080
-  http_config = http.Config { max_body: 65_536, logged_params: ["id"] }
+  http_config = http.Config {
+    max_body: 65_536,
+    staff_role: managers.admin_role,
+    logged_params: ["id", "key_id"],
+  }
 
   // Check the settings first, since opening the data may upgrade it, and that can't be undone.
   http_config.validate(host)
   with saved_state.Store = saved_state_disk.open(database, store_options) {
-    members.add_admin_from_env("ADMIN_NAME", "ADMIN_PASSWORD", database)
+    members.add_admin_from_env("ADMIN_NAME", "ADMIN_PASSWORD", database, managers.admin_role)
     cores.each(config.core_count(port), _ => {
       http.serve(
         host,

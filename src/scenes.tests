@@ -53,3 +53,9 @@ pub fn with_one_grant(scene: fn(TestClient, TestClient)) {
     scene(admin, add_script(admin, add_broadcaster(admin, "Arte")).0)
   })
 }
+
+// Returns the new manager's id. They can then `log_in`.
+pub fn add_manager(admin: TestClient, name: Str) -> Text {
+  body = json.object().put("name", name).put("password", "{name} password").finish()
+  admin.post("/managers", body).text_at("id")
+}

@@ -1,0 +1,41 @@
+import server/scenarios { anonymous }
+import ./scenes { add_manager, log_in, send_contract, with_server }
+
+test "only the admin adds and removes managers" with scenarios {
+  with_server(() => {
+    admin = log_in("admin")
+    (_, bo_id) = (add_manager(admin, "ann"), add_manager(admin, "bo"))
+    (ann, bo) = (log_in("ann"), log_in("bo"))
+    expect ann.post("/managers", `{"name":"cy","password":"a long password"}`).status() == 403
+    expect ann.delete("/managers/{bo_id}").status() == 403
+    expect ann.get("/managers?limit=2").int_at("managers.size") == 2
+
+    expect admin.delete("/managers/{bo_id}").status() == 204
+    expect bo.get("/grants").status() == 401
+    expect anonymous().post("/login", `{"name":"bo","password":"bo password"}`).status() == 403
+  })
+}
+
+test "a manager's contracts stay after they've left" with scenarios {
+  with_server(() => {
+    admin = log_in("admin")
+    ann_id = add_manager(admin, "ann")
+    id = send_contract(log_in("ann"), "signed", ["A,FR,tv,2027-01-01,2028-01-01,no"]).text_at("id")
+    expect admin.delete("/managers/{ann_id}").status() == 204
+    expect admin.get("/contracts/{id}").text_at("uploaded_by") == ann_id
+    expect admin.get("/contracts/{id}/document").body == "signed"
+  })
+}
+
+test "a new password ends a manager's sessions, and so does logging out" with scenarios {
+  with_server(() => {
+    admin = log_in("admin")
+    passwords = `{"old_password":"admin password","new_password":"a better password"}`
+    expect admin.post("/password", passwords.replace("admin", "wrong")).status() == 403
+
+    renewed = anonymous().with_login(admin.post("/password", passwords))
+    expect admin.get("/grants").status() == 401 and renewed.get("/grants").status() == 200
+    expect renewed.post("/logout", "").status() == 204
+    expect renewed.get("/grants").status() == 401
+  })
+}

@@ -1,0 +1,57 @@
+import server/scenarios
+import ./scenes { send_report, with_one_grant }
+
+const rows: List<Str> = [
+  "night train,fr,TV,2027-06-30",
+  "\"Paris, Texas\",FR,tv,2027-03-01",
+  "Night Train,DE,tv,2027-03-01",
+  "Night Train,FR,svod,2027-03-01",
+  "Night Train,FR,tv,2027-07-01",
+  "Night Train,FR,tv,1 March",
+]
+
+test "the rejection list has each rejected row, with its line and its reason" with scenarios {
+  with_one_grant((admin, script) => {
+    id = send_report(script, rows).text_at("id")
+    _ = send_report(script, ["Another Report,FR,tv,2027-03-01"])
+
+    sheet = admin.get("/reports/{id}/rejected.csv")
+    expect sheet.header("content-type") == "text/csv; charset=utf-8"
+    expect sheet.body.starts_with("\u{feff}")  // Excel needs this to read UTF-8.
+    expect sheet.body.lines() == [
+      "line,title,territory,medium,air_date,code,reason,unread_row",
+      `3,"Paris, Texas",FR,tv,2027-03-01,unknown_title,there is no grant for this title,`,
+      "4,Night Train,DE,tv,2027-03-01,unlicensed_territory,"
+        + "no grant for this title covers this territory,",
+      "5,Night Train,FR,svod,2027-03-01,unlicensed_medium,"
+        + "no grant for this title covers this medium in this territory,",
+      "6,Night Train,FR,tv,2027-07-01,outside_window,"
+        + `"no grant for this title, territory and medium covers this air date",`,
+      `7,,,,,bad_date,"the air date isn't a date, written as in 2027-03-01",`
+        + `"Night Train,FR,tv,1 March"`,
+    ]
+
+    expect admin.get("/reports/0/rejected.csv").status() == 404
+  })
+}
+
+test "each accepted row is listed with the grant that covers it" with scenarios {
+  with_one_grant((admin, script) => {
+    id = send_report(script, rows).text_at("id")
+    contract = admin.get("/grants").text_at("grants.0.contract")
+    expect admin.get("/reports/{id}/accepted.csv").body.lines() == [
+      "line,title,territory,medium,air_date,contract,contract_line",
+      "2,night train,fr,TV,2027-06-30,{contract},2",
+    ]
+
+    expect admin.get("/reports/0/accepted.csv").status() == 404
+  })
+}
+
+test "a broadcaster can't put a formula in a manager's spreadsheet" with scenarios {
+  with_one_grant((admin, script) => {
+    id = send_report(script, ["=1+1,FR,tv,2027-03-01", "=2+2"]).text_at("id")
+    cells = csv.rows(admin.get("/reports/{id}/rejected.csv").body, ',')
+    expect cells[1][1] == "'=1+1" and cells[2][7] == "'=2+2"
+  })
+}
