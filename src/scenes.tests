@@ -14,7 +14,7 @@ pub fn log_in(name: Str) -> TestClient {
 }
 
 pub fn post_form(client: TestClient, path: Str, parts: [multipart.Part]) -> Reply {
-  form = multipart.encode(parts)
+  form = multipart.encode(parts) catch _ { panic("the parts make a form") }
   client.with_header("content-type", form.content_type).call_with_bytes("POST", path, form.body)
 }
 
