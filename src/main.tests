@@ -33,7 +33,7 @@ fn set_up(name: Str) -> Customer {
   admin = log_in("admin")
   _ = add_manager(admin, name)
   passwords =
-    json.object().put("old_password", "{name} password").put("new_password", "a better one")
+    json.object().put("old_password", "{name} password").put("new_password", "{name} password")
   manager = as_user(name).with_login(log_in(name).post("/password", passwords.finish()))
   (script, _) = add_script(manager, add_broadcaster(manager, name))
   _ = send_contract(manager, name, ["{name},FR,tv,2027-01-01,2028-01-01,yes"])
