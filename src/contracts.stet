@@ -15,7 +15,8 @@ import ./uploads
 const max_upload_bytes = 50 << 20
 
 pub fn add_routes(edit router: http.Router<Text>) {
-  large = http.Options { max_body: max_upload_bytes, time_limit: 10m, cpu: 10s }
+  // Each new grant is compared with all the others for its title, which can take seconds.
+  large = http.Options { max_body: max_upload_bytes, time_limit: 10m, cpu: 30s, memory: 1 << 30 }
   router.with(large, group => group.write("POST /contracts", upload))
   router.read("GET /contracts/:id", show)
   router.stream("GET /contracts/:id/document", download)

@@ -33,9 +33,11 @@ fn sign_in(request: http.SignInRequest) -> auth.SignIn<Text> {
   members.identify_caller(request, database.members())
 }
 
-// The library's default would stop each manager at 1 GiB of contracts.
+// The library's defaults would stop each manager at 1 GiB of contracts, and refuse the largest
+// reports, since a stored row has each name both as it was written and as a key.
 const store_options = saved_state.Options {
   files: attachments.Options { max_bytes_per_owner: 100 << 30 },
+  max_change_bytes: 256 << 20,
 }
 
 pub fn main() {

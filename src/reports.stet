@@ -25,7 +25,8 @@ pub fn add_routes(edit router: http.Router<Text>) {
     caller_kinds: ["team_key"],
     max_body: max_upload_bytes,
     time_limit: 10m,
-    cpu: 10s,
+    cpu: 30s,
+    memory: 1 << 30,
   }
 
   router.with(for_scripts, group => group.write("POST /reports", upload))

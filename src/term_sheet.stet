@@ -8,6 +8,8 @@ import ./rights { Grant, Window }
 
 pub const max_grants = 5_000
 
+const max_bytes = 5 << 20
+const max_names_in_cell = 1_000
 const max_columns = 200
 const columns: List<Literal> = ["title", "territories", "media", "start", "end", "exclusive"]
 const list_separators = ascii_set(";,\n")
@@ -17,6 +19,10 @@ pub data Term { line: Int, grant: Grant }
 
 // Fails with 400 at the first mistake, since a contract is stored whole or not at all.
 pub fn read(file: [u8]) -> List<Term> {
+  if file.size > max_bytes {
+    fail error.new(413, "a term sheet may have at most {max_bytes} bytes")
+  }
+
   text = file.utf8() else fail mistake("the term sheet isn't UTF-8 text")
   read_rows(text) catch csv.ParseError(e) { fail mistake_on(e.line, e.kind.message()) }
 }
@@ -55,7 +61,12 @@ fn read_grant(row: csv.Reader) -> Grant {
 fn read_names(row: csv.Reader, column: Literal) -> Names {
   var found = List<Name>()
   for part in cell(row, column).split_in(list_separators) {
-    if not part.is_blank() { found.push(read_name(part, column, row.line)) }
+    if part.is_blank() { continue }
+    if found.size == max_names_in_cell {
+      fail mistake_on(row.line, "{column} has more than {max_names_in_cell} names")
+    }
+
+    found.push(read_name(part, column, row.line))
   }
 
   if found.is_empty() { fail mistake_on(row.line, "{column} is blank") }

@@ -48,6 +48,15 @@ test "a term sheet has a limited number of grants" {
     == "413 a term sheet may have at most 5000 grants"
 }
 
+test "a term sheet and its lists have a limited size" {
+  expect read(header + good_row.replace("FR;", "FR;".repeat(999)))
+    == [Term { line: 2, grant: grant() }]
+  expect refusal_of(header + good_row.replace("FR;", "FR;".repeat(1_000)))
+    == "400 line 2 of the term sheet: territories has more than 1000 names"
+  expect refusal_of(header + good_row + " ".repeat(5 << 20))
+    == "413 a term sheet may have at most 5242880 bytes"
+}
+
 test "any rows are read or refused" (rows: List<u8>) {
   outcome = refusal_of(concat([header, rows]))
   expect outcome.starts_with("400 ") or outcome == "it was read"

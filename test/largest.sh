@@ -67,6 +67,14 @@ call 201 "$script" /reports -F report=@late.csv
 same "$(field rejected)" 100000
 late=$(field id)
 
+# Long titles take the most room in the store.
+long_title=$(printf '%0188d' 7)
+printf 'title,territories,media,start,end,exclusive\n%s,FR,tv,2027-01-01,2028-01-01,no\n' "$long_title" >long.csv
+call 201 "$manager" /contracts -F contract=@small.pdf -F terms=@long.csv
+{ echo title,territory,medium,air_date; yes "$long_title,FR,tv,2027-03-01" | head -n 100000; } >long.csv
+call 201 "$script" /reports -F report=@long.csv
+same "$(field accepted)" 100000
+
 kill -9 $server
 wait $server || true
 start
