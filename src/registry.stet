@@ -42,14 +42,75 @@ pub Registry is store.Tables
 
 pub fn Registry.new() -> Registry { Registry {} }
 
+// Whether a walk under a title's key reaches all of that title's grants.
+pub spec fn is_filed_by_title(grants: Grants) -> Bool {
+  every key: GrantKey {
+    if grants.row(key) is some(grant) { key.0 == grant.title.key }
+  }
+}
+
+pub spec fn has_no_collision(grants: Grants) -> Bool {
+  every a: GrantKey {
+    every b: GrantKey {
+      if a != b and grants.row(a) is some(first) and grants.row(b) is some(second) {
+        not first.collides_with(second.value)
+      }
+    }
+  }
+}
+
+pub spec fn is_sound(grants: Grants) -> Bool {
+  is_filed_by_title(grants) and has_no_collision(grants)
+}
+
 // A line of a term sheet, and a grant that it collides with. That one is either stored, or on an
 // earlier line of the same sheet.
 pub data Collision { line: Int, other: GrantKey }
 
+spec fn is_key_of(key: GrantKey, id: Str, term: Term) -> Bool {
+  key.0 == term.grant.title.key and key.1 == id and key.2 == term.line
+}
+
+spec fn has_all(grants: Grants, id: Str, terms: [Term]) -> Bool {
+  every term in terms {
+    grants.row((term.grant.title.key, id, term.line)) is some(stored)
+      and identical(stored.value, term.grant)
+  }
+}
+
+// Whether `grant` collides with the grant at `key`, which is stored or else is one of the terms.
+spec fn collides_at(grant: Grant, key: GrantKey, stored: Grants, id: Str, terms: [Term]) -> Bool {
+  (stored.row(key) is some(other) and grant.collides_with(other.value))
+    or any term in terms { is_key_of(key, id, term) and grant.collides_with(term.grant) }
+}
+
+spec fn is_real(collision: Collision, stored: Grants, id: Str, terms: [Term]) -> Bool {
+  any term in terms {
+    term.line == collision.line
+      and not is_key_of(collision.other, id, term)
+      and collides_at(term.grant, collision.other, stored, id, terms)
+  }
+}
+
 // Stores a contract with all of its grants, unless it returns some collisions.
 pub fn Registry.add(edit self, id: Str, take contract: Contract, terms: [Term]) -> List<Collision> {
+  claim if result.is_empty() { has_all(@grants, id, terms) } else { identical(self, old self) }
+  claim every collision in result { is_real(collision, old @grants, id, terms) }
+  claim if is_sound(old @grants) { is_sound(@grants) }
+
   var grants = copy @grants, collisions = List<Collision>()
-  for term in terms {
+  for at, term in terms {
+    invariant if collisions.is_empty() { has_all(grants, id, terms[..at]) }
+    invariant every collision in collisions { is_real(collision, @grants, id, terms) }
+    invariant if is_sound(@grants) { is_sound(grants) }
+    invariant every held: GrantKey {
+      if grants.row(held) is some(grant) {
+        identical(@grants.row(held), some(grant)) or any done in terms {
+          is_key_of(held, id, done) and identical(grant.value, done.grant)
+        }
+      }
+    }
+
     key: GrantKey = (term.grant.title.key, id, term.line)
     if find_collision(grants, key, term.grant) is some(other) {
       collisions.push(Collision { line: term.line, other })
@@ -68,6 +129,18 @@ pub fn Registry.add(edit self, id: Str, take contract: Contract, terms: [Term]) 
 
 // Looks for a grant that collides with `grant`, other than the one at its own `key`.
 pub fn find_collision(grants: Grants, key: GrantKey, grant: Grant) -> GrantKey? {
+  claim if result is some(found) {
+    found != key and grants.row(found) is some(other) and grant.collides_with(other.value)
+  }
+
+  claim if result is none {
+    every at: GrantKey {
+      if at.0 == key.0 and at != key and grants.row(at) is some(other) {
+        not grant.collides_with(other.value)
+      }
+    }
+  }
+
   for row in grants.all().under(key.0) {
     if grant.collides_with(row.value().value) and row.key() != key { return row.key() }
   }

@@ -1,8 +1,9 @@
 // The stored data, and the rules that every change to it has to follow.
 import server/saved_state { Tx }
 import server/store
-import ./registry { Registry, find_collision }
+import ./registry { GrantKey, Grants, Registry, find_collision, is_sound }
 import ./report_log { ReportLog }
+import ./rights { Airing, licenses }
 
 pub type BroadcasterName = Text
   where not it.is_blank() and it.size <= 200, "must have 1 to 200 bytes"
@@ -55,6 +56,30 @@ pub State is saved_state.Stored {
 
     tx.guard_rule("a stored grant covers all accepted usage", is_covered)
     tx.guard_rule("a report is stored with all of its rows", rows_add_up(before.log, log))
+
+    // This is proved of every route, including any that's added later.
+    if not tx.skips_proof {
+      proved require if is_sound(before.registry.grants) { is_sound(grants) }
+    }
+  }
+}
+
+pub proof fn a_new_store_is_sound() { claim is_sound(State {}.registry.grants) }
+
+// In such a store, an airing that an exclusive grant licenses is licensed by no other.
+pub proof fn an_exclusive_grant_stands_alone(
+  grants: Grants,
+  a: GrantKey,
+  b: GrantKey,
+  airing: Airing,
+) {
+  require is_sound(grants)
+  claim if grants.row(a) is some(exclusive)
+      and exclusive.is_exclusive
+      and licenses(exclusive.value, airing)
+      and grants.row(b) is some(other)
+      and licenses(other.value, airing) {
+    a == b
   }
 }
 
