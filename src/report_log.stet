@@ -34,9 +34,22 @@ pub ReportLog is store.Tables
 
 pub fn ReportLog.new() -> ReportLog { ReportLog {} }
 
+spec fn ReportLog.has_row(self, id: Text, row: JudgedRow) -> Bool {
+  match row.verdict {
+    :accepted(used) => @usage.row((id, row.line)) == used
+    :rejected(rejection) => @rejections.row((id, row.line)) == rejection
+  }
+}
+
 pub fn ReportLog.add(edit self, id: Str, take delivery: Delivery, rows: [JudgedRow]) -> Report {
+  claim result.rows_read == rows.size
+  claim result.accepted == rows.count(row => row.verdict is :accepted(_))
+  claim every row in rows { @has_row(id, row) }
+
   var accepted: Size = 0, rejected: Size = 0
-  for row in rows {
+  for at, row in rows {
+    invariant every done in rows[..at] { @has_row(id, done) }
+
     match row.verdict {
       :accepted(used) => {
         @usage.insert((id, row.line), used)

@@ -1,7 +1,7 @@
 // Decides which rows of a report are accepted, and why each of the others is rejected.
-import ./registry { GrantKey, Grants }
+import ./registry { GrantKey, Grants, is_filed_by_title }
 import ./report_file { Flaw, Row }
-import ./rights { Airing, Grant }
+import ./rights { Airing, Grant, licenses }
 
 // The first thing, in this order, that none of the grants has.
 pub table Gap          | words: Str {
@@ -19,7 +19,48 @@ pub type Rejection = unlicensed(Airing, Gap) | flawed(flaw: Flaw, text: Text)
 pub type Verdict = accepted(Usage) | rejected(Rejection)
 pub data JudgedRow { line: Int, verdict: Verdict }
 
+// Whether a gap's words are true of one grant.
+spec fn lacks(grant: Grant, gap: Gap, airing: Airing) -> Bool {
+  has_title = grant.title.key == airing.title.key
+  has_territory = grant.territories.text_by_key.has(airing.territory.key)
+  has_medium = grant.media.text_by_key.has(airing.medium.key)
+  match gap {
+    :unknown_title => not has_title
+    :unlicensed_territory => not (has_title and has_territory)
+    :unlicensed_medium => not (has_title and has_territory and has_medium)
+    :outside_window => not licenses(grant, airing)
+  }
+}
+
+// An airing is accepted under a grant that licenses it. Otherwise no grant does, and the reason
+// that's given is true.
+spec fn is_fair(verdict: Verdict, grants: Grants, airing: Airing) -> Bool {
+  match verdict {
+    :accepted(used) => used.airing == airing
+      and grants.row(used.grant) is some(grant)
+      and licenses(grant.value, airing)
+    :rejected(:unlicensed(rejected, gap)) => rejected == airing and every key: GrantKey {
+      if grants.row(key) is some(grant) {
+        not licenses(grant.value, airing) and lacks(grant.value, gap, airing)
+      }
+    }
+    :rejected(:flawed(_, _)) => false
+  }
+}
+
+spec fn is_verdict_on(judged: JudgedRow, grants: Grants, row: Row) -> Bool {
+  judged.line == row.line and match row.reading {
+    :airing(airing) => is_fair(judged.verdict, grants, airing)
+    :flawed(flaw, text) => judged.verdict == :rejected(:flawed(flaw, text))
+  }
+}
+
 pub fn judge(grants: Grants, rows: [Row]) -> List<JudgedRow> {
+  claim result.size == rows.size
+  claim if is_filed_by_title(grants) {
+    every i in 0..rows.size { is_verdict_on(result[i], grants, rows[i]) }
+  }
+
   rows.map(row => JudgedRow { line: row.line, verdict: judge_row(grants, row) })
 }
 
@@ -31,8 +72,18 @@ fn judge_row(grants: Grants, row: Row) -> Verdict {
 }
 
 fn judge_airing(grants: Grants, airing: Airing) -> Verdict {
+  claim if is_filed_by_title(grants) { is_fair(result, grants, airing) }
+
   var gap = Gap.unknown_title
   for row in grants.all().under(airing.title.key) {
+    invariant every key: GrantKey {
+      if key.0 == airing.title.key
+          and not _rest.rows_left().has(key)
+          and grants.row(key) is some(seen) {
+        not licenses(seen.value, airing) and lacks(seen.value, gap, airing)
+      }
+    }
+
     grant = row.value()
     if grant.covers(airing) { return :accepted(Usage { airing, grant: row.key() }) }
     gap = narrower(gap, gap_in(grant.value, airing))
