@@ -47,9 +47,7 @@ pub fn ReportLog.add(edit self, id: Str, take delivery: Delivery, rows: [JudgedR
   claim every row in rows { @has_row(id, row) }
 
   var accepted: Size = 0, rejected: Size = 0
-  for at, row in rows {
-    invariant every done in rows[..at] { @has_row(id, done) }
-
+  for row in rows {
     match row.verdict {
       :accepted(used) => {
         @usage.insert((id, row.line), used)

@@ -24,8 +24,6 @@ pub fn Window.has(self, day: Date) -> Bool { @start <= day < @end }
 fn Window.overlaps(self, other: Window) -> Bool {
   claim result == any day: Date { @has(day) and other.has(day) }
 
-  prove if @start < other.end and other.start < @end { @has(other.start) or other.has(@start) }
-
   @start < other.end and other.start < @end
 }
 
