@@ -14,3 +14,18 @@
 4. A rejected grant leaves no trace in the store.
 5. A stored grant keeps its signed contract, and nothing that was acknowledged is lost or changed.
 6. Only managers see or add grants, and only they see reports. A broadcaster's key only sends that broadcaster's reports, and only until it's revoked.
+
+## Other rules
+- Titles, territories and media match whatever their case, spacing or invisible characters. Accents and punctuation count. A name may take 1,000 bytes.
+- In a term sheet, semicolons, commas and line breaks all separate a cell's territories or media, so those names can't contain one. A cell may list 1,000.
+- A grant's end has to be after its start, and `exclusive` can't be left blank. The first such mistake refuses the whole contract with 400.
+- The grants of one term sheet can't collide with each other. A refusal names one collision for each line, and leaves out `with_contract` if the other grant is in the same sheet.
+- The signed document may be any file that isn't empty. Each manager may store 100 GiB of them.
+- Sending the same document and term sheet again returns the stored contract with 200.
+- A report's row that can't be read is rejected by itself, and is listed as it was sent. A blank line isn't a row. A bad header refuses the whole report with 400.
+- Identical rows in a report are separate airings. Rows aren't compared with those of other reports.
+- If a broadcaster sends the very same file again, and any of its rows were accepted, it gets the first report with 200 and nothing is counted twice.
+- A row is judged once, against the grants that are stored when it arrives. After a late contract, the broadcaster sends just the rejected rows again.
+- If several grants cover a row, it's recorded under the one that was stored first.
+- A broadcaster may try to send 500 reports in 24 hours.
+- Making a key needs no password in the first ten minutes after logging in. A key keeps working after the manager who made it is disabled.
