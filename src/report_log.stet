@@ -44,6 +44,7 @@ spec fn ReportLog.has_row(self, id: Text, row: JudgedRow) -> Bool {
 pub fn ReportLog.add(edit self, id: Str, take delivery: Delivery, rows: [JudgedRow]) -> Report {
   claim result.rows_read == rows.size
   claim result.accepted == rows.count(row => row.verdict is :accepted(_))
+  claim result.rejected == rows.count(row => row.verdict is :rejected(_))
   claim every row in rows { @has_row(id, row) }
 
   var accepted: Size = 0, rejected: Size = 0
