@@ -1,5 +1,7 @@
-import server/scenarios { anonymous }
-import ./scenes { add_manager, log_in, send_contract, with_server }
+import server/scenarios { anonymous, power_loss, start }
+import ./scenes {
+  add_broadcaster, add_manager, add_script, log_in, send_contract, send_report, with_server,
+}
 
 test "only the admin adds and removes managers" with scenarios {
   with_server(() => {
@@ -24,6 +26,27 @@ test "a manager's contracts stay after they've left" with scenarios {
     expect admin.delete("/managers/{ann_id}").status() == 204
     expect admin.get("/contracts/{id}").text_at("uploaded_by") == ann_id
     expect admin.get("/contracts/{id}/document").body == "signed"
+  })
+}
+
+test "a manager's keys work after they've left, until another manager revokes them" with scenarios {
+  with_server(() => {
+    admin = log_in("admin")
+    ann_id = add_manager(admin, "ann")
+    (ann, arte) = (log_in("ann"), add_broadcaster(admin, "Arte"))
+    (script, key_id) = add_script(ann, arte)
+    expect admin.delete("/managers/{ann_id}").status() == 204
+    expect ann.get("/grants").status() == 401
+    expect send_report(script, ["A,FR,tv,2027-03-01"]).text_at("broadcaster") == arte
+
+    power_loss()
+    start([])
+    expect send_report(script, ["B,FR,tv,2027-03-01"]).text_at("broadcaster") == arte
+
+    expect admin.delete("/broadcasters/{arte}/keys/{key_id}").status() == 204
+    power_loss()
+    start([])
+    expect send_report(script, ["C,FR,tv,2027-03-01"]).status() == 401
   })
 }
 

@@ -1,5 +1,5 @@
-import server/scenarios
-import ./scenes { send_report, with_one_grant }
+import server/scenarios { kill, move_clock, start }
+import ./scenes { send_contract, send_report, with_one_grant }
 
 const rows: List<Str> = [
   "night train,fr,TV,2027-06-30",
@@ -53,5 +53,28 @@ test "a broadcaster can't put a formula in a manager's spreadsheet" with scenari
     id = send_report(script, ["=1+1,FR,tv,2027-03-01", "=2+2"]).text_at("id")
     cells = csv.rows(admin.get("/reports/{id}/rejected.csv").body, ',')
     expect cells[1][1] == "'=1+1" and cells[2][7] == "'=2+2"
+  })
+}
+
+test "a row that several grants cover is recorded under the one stored first" with scenarios {
+  with_one_grant((admin, script) => {
+    // March is covered from line 9 on, which would come after line 10 if lines sorted as text.
+    (march, spring) = ("A,FR,tv,2027-03-01,2027-04-01,no", "A,FR,tv,2027-02-01,2027-06-01,no")
+    others = List.filled(7, "A,DE,tv,2027-01-01,2028-01-01,no")
+    first = send_contract(admin, "z", others + [march, spring]).text_at("id")
+
+    // The order of storing holds across a restart, even one that sets the clock back.
+    kill()
+    move_clock(each(0s, -1h))
+    start([])
+    second = send_contract(admin, "a", ["A,FR,tv,2027-01-01,2028-01-01,no"]).text_at("id")
+
+    aired = ["A,FR,tv,2027-03-15", "A,FR,tv,2027-05-15", "A,FR,tv,2027-07-15"]
+    id = send_report(script, aired).text_at("id")
+    expect admin.get("/reports/{id}/accepted.csv").body.lines()[1..] == [
+      "2,A,FR,tv,2027-03-15,{first},9",
+      "3,A,FR,tv,2027-05-15,{first},10",
+      "4,A,FR,tv,2027-07-15,{second},2",
+    ]
   })
 }
