@@ -78,6 +78,16 @@ spec fn has_all(grants: Grants, id: Str, terms: [Term]) -> Bool {
   }
 }
 
+// Whether every grant in `was` is still there, and any other is one of the terms.
+spec fn adds_only(grants: Grants, was: Grants, id: Str, terms: [Term]) -> Bool {
+  every key: GrantKey {
+    identical(grants.row(key), was.row(key))
+      or (was.row(key) is none and grants.row(key) is some(added) and any term in terms {
+        is_key_of(key, id, term) and identical(added.value, term.grant)
+      })
+  }
+}
+
 // Whether `grant` collides with the grant at `key`, which is stored or else is one of the terms.
 spec fn collides_at(grant: Grant, key: GrantKey, stored: Grants, id: Str, terms: [Term]) -> Bool {
   (stored.row(key) is some(other) and grant.collides_with(other.value))
@@ -95,6 +105,13 @@ spec fn is_real(collision: Collision, stored: Grants, id: Str, terms: [Term]) ->
 // Stores a contract with all of its grants, unless it returns some collisions.
 pub fn Registry.add(edit self, id: Str, take contract: Contract, terms: [Term]) -> List<Collision> {
   claim if result.is_empty() { has_all(@grants, id, terms) } else { identical(self, old self) }
+  claim adds_only(@grants, old @grants, id, terms)
+  claim if result.is_empty() {
+    (old @contracts).row(id) is none
+      and identical(@contracts.row(id), some(old contract))
+      and @contracts.differs_only_at(old @contracts, id)
+  }
+
   claim every collision in result { is_real(collision, old @grants, id, terms) }
   claim if is_sound(old @grants) { is_sound(@grants) }
 
@@ -103,13 +120,7 @@ pub fn Registry.add(edit self, id: Str, take contract: Contract, terms: [Term]) 
     invariant if collisions.is_empty() { has_all(grants, id, terms[..at]) }
     invariant every collision in collisions { is_real(collision, @grants, id, terms) }
     invariant if is_sound(@grants) { is_sound(grants) }
-    invariant every held: GrantKey {
-      if grants.row(held) is some(grant) {
-        identical(@grants.row(held), some(grant)) or any done in terms {
-          is_key_of(held, id, done) and identical(grant.value, done.grant)
-        }
-      }
-    }
+    invariant adds_only(grants, @grants, id, terms)
 
     key: GrantKey = (term.grant.title.key, id, term.line)
     if find_collision(grants, key, term.grant) is some(other) {
