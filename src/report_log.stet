@@ -1,6 +1,6 @@
 // The stored reports, with their accepted and rejected rows. Only this module can edit them.
 import server/store
-import ./usage { JudgedRow, Rejection, Usage }
+import ./usage { JudgedRow, Rejection, Usage, Verdict }
 
 // Who sent a report's file, and when.
 pub data Delivery { broadcaster: Text, file_name: Text, sha256: Text, received_at: Moment }
@@ -41,11 +41,36 @@ spec fn ReportLog.has_row(self, id: Text, row: JudgedRow) -> Bool {
   }
 }
 
+// Whether every row in `was` is still there, and any other is one of `rows`, under the report `id`.
+spec fn ReportLog.adds_only(self, was: ReportLog, id: Str, rows: [JudgedRow]) -> Bool {
+  every key: RowKey {
+    is_usage_kept = identical(@usage.row(key), was.usage.row(key))
+    is_usage_added = was.usage.row(key) is none
+      and @usage.row(key) is some(used)
+      and is_among(rows, id, key, :accepted(used))
+
+    is_rejection_kept = identical(@rejections.row(key), was.rejections.row(key))
+    is_rejection_added = was.rejections.row(key) is none
+      and @rejections.row(key) is some(rejection)
+      and is_among(rows, id, key, :rejected(rejection))
+
+    (is_usage_kept or is_usage_added) and (is_rejection_kept or is_rejection_added)
+  }
+}
+
+spec fn is_among(rows: [JudgedRow], id: Str, key: RowKey, verdict: Verdict) -> Bool {
+  key.0 == id and any row in rows { row.line == key.1 and identical(row.verdict, verdict) }
+}
+
 pub fn ReportLog.add(edit self, id: Str, take delivery: Delivery, rows: [JudgedRow]) -> Report {
+  claim result.delivery == old delivery
   claim result.rows_read == rows.size
   claim result.accepted == rows.count(row => row.verdict is :accepted(_))
   claim result.rejected == rows.count(row => row.verdict is :rejected(_))
+  claim (old @reports).row(id) is none and @reports.row(id) == result
+  claim @reports.differs_only_at(old @reports, id)
   claim every row in rows { @has_row(id, row) }
+  claim @adds_only(old self, id, rows)
 
   var accepted: Size = 0, rejected: Size = 0
   for row in rows {
