@@ -37,10 +37,13 @@ pub State is saved_state.Stored {
       and reports.all_old_rows(before.log.reports, _ => false)
       and usage.all_old_rows(before.log.usage, _ => false)
       and rejections.all_old_rows(before.log.rejections, _ => false)
-    tx.guard_rule("what's stored is never changed or removed", is_only_added_to)
+    kept_only_added_to =
+      tx.keeps_rule("what's stored is never changed or removed", is_only_added_to)
+    proved require kept_only_added_to
 
     has_contract = grants.all_changes(before.registry.grants, (key, _, _) => contracts.has(key.1))
-    tx.guard_rule("a grant has its signed contract", has_contract)
+    kept_has_contract = tx.keeps_rule("a grant has its signed contract", has_contract)
+    proved require kept_has_contract
 
     no_collision = grants.all_changes(before.registry.grants, (key, _, new) => {
       new is some(grant)
