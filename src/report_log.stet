@@ -34,6 +34,15 @@ pub ReportLog is store.Tables
 
 pub fn ReportLog.new() -> ReportLog { ReportLog {} }
 
+// Whether each report has as many stored rows of each kind as it says, and no row lacks a report.
+pub spec fn ReportLog.adds_up(self) -> Bool {
+  every id: Text {
+    report = @reports.row(id)
+    @usage.count_in(:under(id)) == (report?.accepted else 0)
+      and @rejections.count_in(:under(id)) == (report?.rejected else 0)
+  }
+}
+
 spec fn ReportLog.has_row(self, id: Text, row: JudgedRow) -> Bool {
   match row.verdict {
     :accepted(used) => @usage.row((id, row.line)) == used
@@ -71,9 +80,22 @@ pub fn ReportLog.add(edit self, id: Str, take delivery: Delivery, rows: [JudgedR
   claim @reports.differs_only_at(old @reports, id)
   claim every row in rows { @has_row(id, row) }
   claim @adds_only(old self, id, rows)
+  claim if (old self).adds_up() { @adds_up() }
+  claim @usage.count_in(:all) == (old @usage).count_in(:all) + result.accepted
+  claim @rejections.count_in(:all) == (old @rejections).count_in(:all) + result.rejected
 
   var accepted: Size = 0, rejected: Size = 0
   for row in rows {
+    invariant every report: Text {
+      @usage.count_in(:under(report))
+        == (old @usage).count_in(:under(report)) + if report == id { accepted } else { 0 }
+    }
+
+    invariant every report: Text {
+      @rejections.count_in(:under(report))
+        == (old @rejections).count_in(:under(report)) + if report == id { rejected } else { 0 }
+    }
+
     match row.verdict {
       :accepted(used) => {
         @usage.insert((id, row.line), used)

@@ -58,16 +58,22 @@ pub State is saved_state.Stored {
     })
 
     tx.guard_rule("a stored grant covers all accepted usage", is_covered)
-    tx.guard_rule("a report is stored with all of its rows", rows_add_up(before.log, log))
+
+    has_its_rows = rows_add_up(before.log, log)
+    tx.guard_rule("a report is stored with all of its rows", has_its_rows)
 
     // This is proved of every route, including any that's added later.
     if not tx.skips_proof {
       proved require if is_sound(before.registry.grants) { is_sound(grants) }
+      proved require if before.log.adds_up() { log.adds_up() }
+      proved require if before.log.adds_up() { has_its_rows }
     }
   }
 }
 
 pub proof fn a_new_store_is_sound() { claim is_sound(State {}.registry.grants) }
+
+pub proof fn a_new_store_adds_up() { claim State {}.log.adds_up() }
 
 // In such a store, an airing that an exclusive grant licenses is licensed by no other.
 pub proof fn an_exclusive_grant_stands_alone(
