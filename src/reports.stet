@@ -56,8 +56,8 @@ fn upload(script: SignedIn<Text>, request: Request, form: multipart.Form) -> Res
   rate.enforce(reports_per_broadcaster, broadcaster)
   file = uploads.file_in(form, "report")
 
-  // The rows are judged before the change, so that other writers don't wait for that. A grant is
-  // never removed, so what's accepted here is still covered then, which `State.rules` checks.
+  // The rows are judged before the change, so that other writers don't wait for that. The change
+  // only has to look up each accepted row's own grant.
   (rows, sha256) = database.read(request, state => {
     (Frozen.of(usage.judge(state.registry.grants, report_file.read(file.content))), file.sha256())
   })
@@ -69,7 +69,8 @@ fn upload(script: SignedIn<Text>, request: Request, form: multipart.Form) -> Res
     }
 
     id = tx.new_id()
-    http.json_of(201, view(id, state.log.add(id, delivery, rows.value)))
+    confirmed = usage.confirm(state.registry.grants, rows)
+    http.json_of(201, view(id, state.log.add(id, delivery, confirmed.value)))
   })
 }
 

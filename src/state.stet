@@ -2,8 +2,9 @@
 import server/saved_state { Tx }
 import server/store
 import ./registry { GrantKey, Grants, Registry, find_collision, is_sound }
-import ./report_log { ReportLog }
+import ./report_log { ReportLog, RowKey }
 import ./rights { Airing, licenses }
+import ./usage { is_licensed }
 
 pub type BroadcasterName = Text
   where not it.is_blank() and it.size <= 200, "must have 1 to 200 bytes"
@@ -57,21 +58,32 @@ pub State is saved_state.Stored {
       new is some(used) and grants.get(used.grant) is some(grant) and grant.covers(used.airing)
     })
 
-    tx.guard_rule("a stored grant covers all accepted usage", is_covered)
+    kept_is_covered = tx.keeps_rule("a stored grant covers all accepted usage", is_covered)
+    proved require kept_is_covered
 
     has_its_rows = rows_add_up(before.log, log)
     tx.guard_rule("a report is stored with all of its rows", has_its_rows)
 
-    // This is proved of every route, including any that's added later.
+    // Like each `proved require` above, these are proved of every route, including any that's added
+    // later. The proofs below show that a new store starts out this way.
     if not tx.skips_proof {
       proved require if is_sound(before.registry.grants) { is_sound(grants) }
+      proved require if before.has_only_licensed_usage() { after.has_only_licensed_usage() }
       proved require if before.log.adds_up() { log.adds_up() }
       proved require if before.log.adds_up() { has_its_rows }
     }
   }
 }
 
+spec fn State.has_only_licensed_usage(self) -> Bool {
+  every key: RowKey {
+    if @log.usage.row(key) is some(used) { is_licensed(used, @registry.grants) }
+  }
+}
+
 pub proof fn a_new_store_is_sound() { claim is_sound(State {}.registry.grants) }
+
+pub proof fn a_new_store_has_only_licensed_usage() { claim State {}.has_only_licensed_usage() }
 
 pub proof fn a_new_store_adds_up() { claim State {}.log.adds_up() }
 

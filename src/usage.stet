@@ -36,15 +36,23 @@ spec fn lacks(grant: Grant, gap: Gap, airing: Airing) -> Bool {
 // that's given is true.
 spec fn is_fair(verdict: Verdict, grants: Grants, airing: Airing) -> Bool {
   match verdict {
-    :accepted(used) => used.airing == airing
-      and grants.row(used.grant) is some(grant)
-      and licenses(grant.value, airing)
+    :accepted(used) => used.airing == airing and is_licensed(used, grants)
     :rejected(:unlicensed(rejected, gap)) => rejected == airing and every key: GrantKey {
       if grants.row(key) is some(grant) {
         not licenses(grant.value, airing) and lacks(grant.value, gap, airing)
       }
     }
     :rejected(:flawed(_, _)) => false
+  }
+}
+
+pub spec fn is_licensed(used: Usage, grants: Grants) -> Bool {
+  grants.row(used.grant) is some(grant) and licenses(grant.value, used.airing)
+}
+
+spec fn accepts_only_licensed(rows: [JudgedRow], grants: Grants) -> Bool {
+  every row in rows {
+    if row.verdict is :accepted(used) { is_licensed(used, grants) }
   }
 }
 
@@ -64,6 +72,31 @@ pub fn judge(grants: Grants, rows: [Row]) -> List<JudgedRow> {
   rows.map(row => JudgedRow { line: row.line, verdict: judge_row(grants, row) })
 }
 
+// Brings rows that were judged earlier up to date with the grants that they'll be stored beside. An
+// accepted row is judged again if its grant no longer covers it. That can't happen while grants are
+// final, but a proof knows nothing of what was read before a change began.
+pub fn confirm(grants: Grants, take rows: Frozen<List<JudgedRow>>) -> Frozen<List<JudgedRow>> {
+  claim accepts_only_licensed(result.value, grants)
+  claim if accepts_only_licensed((old rows).value, grants) { identical(result, old rows) }
+  claim result.value.size == (old rows).value.size
+
+  if rows.value.all(row => lapsed_airing(grants, row) is none) { return rows }
+  Frozen.of(rows.value.map(row => {
+    airing = lapsed_airing(grants, row) else return row
+    JudgedRow { line: row.line, verdict: judge_airing(grants, airing) }
+  }))
+}
+
+// Returns a row's airing if it was accepted under a grant that doesn't cover it now.
+fn lapsed_airing(grants: Grants, row: JudgedRow) -> Airing? {
+  :accepted(used) = row.verdict else return none
+  if grants.get(used.grant) is some(grant) and grant.covers(used.airing) {
+    none
+  } else {
+    used.airing
+  }
+}
+
 fn judge_row(grants: Grants, row: Row) -> Verdict {
   match row.reading {
     :flawed(flaw, text) => :rejected(:flawed(flaw, text))
@@ -73,6 +106,7 @@ fn judge_row(grants: Grants, row: Row) -> Verdict {
 
 fn judge_airing(grants: Grants, airing: Airing) -> Verdict {
   claim if is_filed_by_title(grants) { is_fair(result, grants, airing) }
+  claim if result is :accepted(used) { is_licensed(used, grants) }
 
   var gap = Gap.unknown_title
   for row in grants.all().under(airing.title.key) {

@@ -43,3 +43,21 @@ test "every row gets its own verdict, even a repeated one" {
     JudgedRow { line: 5, verdict: accepted },
   ]
 }
+
+test "a row is judged again only if its own grant doesn't cover it" {
+  under = each(("night train", "a", 3), ("night train", "gone", 2))
+  late = airing(date: "2027-07-01")
+  rejected = JudgedRow { line: 2, verdict: :rejected(:unlicensed(airing(), :unknown_title)) }
+  stale: List<JudgedRow> = [
+    rejected,
+    JudgedRow { line: 3, verdict: :accepted(Usage { airing: airing(), grant: under }) },
+    JudgedRow { line: 4, verdict: :accepted(Usage { airing: late, grant: under }) },
+  ]
+
+  covered = Usage { airing: airing(), grant: ("night train", "a", 2) }
+  expect confirm(sample_grants(), Frozen.of(stale)).value == [
+    rejected,
+    JudgedRow { line: 3, verdict: :accepted(covered) },
+    JudgedRow { line: 4, verdict: :rejected(:unlicensed(late, :outside_window)) },
+  ]
+}
