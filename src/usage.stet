@@ -32,16 +32,43 @@ spec fn lacks(grant: Grant, gap: Gap, airing: Airing) -> Bool {
   }
 }
 
-// An airing is accepted under a grant that licenses it. Otherwise no grant does, and the reason
-// that's given is true.
+// Whether one grant has all that comes before a gap.
+spec fn reaches(grant: Grant, gap: Gap, airing: Airing) -> Bool {
+  match gap {
+    :unknown_title => true
+    :unlicensed_territory => not lacks(grant, :unknown_title, airing)
+    :unlicensed_medium => not lacks(grant, :unlicensed_territory, airing)
+    :outside_window => not lacks(grant, :unlicensed_medium, airing)
+  }
+}
+
+// `outside_window` is true of any rejected airing, so a true reason may not be the right one.
+spec fn is_first_gap(gap: Gap, grants: Grants, airing: Airing) -> Bool {
+  gap is :unknown_title or any key: GrantKey {
+    grants.row(key) is some(grant) and reaches(grant.value, gap, airing)
+  }
+}
+
+// The keys of one title's grants are in the order of their contracts' ids, and then of their lines.
+spec fn is_first_to_license(used: Usage, grants: Grants) -> Bool {
+  every key: GrantKey {
+    if grants.row(key) is some(grant) and licenses(grant.value, used.airing) { used.grant <= key }
+  }
+}
+
+// An airing is accepted under the first grant that licenses it. Otherwise no grant does, and the
+// reason that's given is the first that's true.
 spec fn is_fair(verdict: Verdict, grants: Grants, airing: Airing) -> Bool {
   match verdict {
-    :accepted(used) => used.airing == airing and is_licensed(used, grants)
-    :rejected(:unlicensed(rejected, gap)) => rejected == airing and every key: GrantKey {
-      if grants.row(key) is some(grant) {
-        not licenses(grant.value, airing) and lacks(grant.value, gap, airing)
+    :accepted(used) =>
+      used.airing == airing and is_licensed(used, grants) and is_first_to_license(used, grants)
+    :rejected(:unlicensed(rejected, gap)) => rejected == airing
+      and is_first_gap(gap, grants, airing)
+      and every key: GrantKey {
+        if grants.row(key) is some(grant) {
+          not licenses(grant.value, airing) and lacks(grant.value, gap, airing)
+        }
       }
-    }
     :rejected(:flawed(_, _)) => false
   }
 }
@@ -110,6 +137,7 @@ fn judge_airing(grants: Grants, airing: Airing) -> Verdict {
 
   var gap = Gap.unknown_title
   for row in grants.all().under(airing.title.key) {
+    invariant if is_filed_by_title(grants) { is_first_gap(gap, grants, airing) }
     invariant every key: GrantKey {
       if key.0 == airing.title.key
           and not _rest.rows_left().has(key)
