@@ -159,11 +159,26 @@ pub fn find_collision(grants: Grants, key: GrantKey, grant: Grant) -> GrantKey? 
   none
 }
 
+spec fn has_same_files(a: Contract, b: Contract) -> Bool {
+  a.document.sha256 == b.document.sha256 and a.term_sheet_sha256 == b.term_sheet_sha256
+}
+
 // Returns the id of the contract that was uploaded with the same two files.
 pub fn Registry.find_same_upload(self, contract: Contract) -> Text? {
+  // What's found is acknowledged in place of the upload, which would be lost if the two differed.
+  claim if result is some(id) {
+    @contracts.row(id) is some(stored) and has_same_files(stored, contract)
+  }
+
+  claim if result is none {
+    every id: Text {
+      if @contracts.row(id) is some(stored) { not has_same_files(stored, contract) }
+    }
+  }
+
   files = (contract.document.sha256, contract.term_sheet_sha256)
-  (id, _) = try @contracts.find(it => it.files, files)
-  id
+  (found, _) = try @contracts.find(it => it.files, files)
+  found
 }
 
 // Returns a contract's grants, in the order of its term sheet.

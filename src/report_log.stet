@@ -113,7 +113,21 @@ pub fn ReportLog.add(edit self, id: Str, take delivery: Delivery, rows: [JudgedR
   report
 }
 
+spec fn counts(report: Report, delivery: Delivery) -> Bool {
+  report.accepted > 0
+    and report.delivery.broadcaster == delivery.broadcaster
+    and report.delivery.sha256 == delivery.sha256
+}
+
 // Returns the report, with its id, that has already counted usage from this broadcaster's file.
 pub fn ReportLog.find_counted(self, delivery: Delivery) -> (Text, Report)? {
+  // The script is sent what's found, so that must never be another broadcaster's report.
+  claim if result is some((id, report)) { @reports.row(id) == report and counts(report, delivery) }
+  claim if result is none {
+    every id: Text {
+      if @reports.row(id) is some(report) { not counts(report, delivery) }
+    }
+  }
+
   @reports.find(it => it.counted_file, (delivery.broadcaster, delivery.sha256))
 }
