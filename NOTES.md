@@ -19,7 +19,7 @@
 - Titles, territories and media match whatever their case, spacing or invisible characters. Accents and punctuation count. A name may take 1,000 bytes.
 - In a term sheet, semicolons, commas and line breaks all separate a cell's territories or media, so those names can't contain one. A cell may list 1,000.
 - A grant's end has to be after its start, and `exclusive` can't be left blank. The first such mistake refuses the whole contract with 400.
-- The grants of one term sheet can't collide with each other. A refusal names one collision for each line, and leaves out `with_contract` if the other grant is in the same sheet.
+- The grants of one term sheet can't collide with each other. A refusal lists each line that collides with a stored grant, or with an earlier line that isn't itself listed, so the sheet would be accepted without them. It names one collision for each, and leaves out `with_contract` if the other grant is in the same sheet.
 - The signed document may be any file that isn't empty. Each manager may store 100 GiB of them.
 - Sending the same document and term sheet again returns the stored contract with 200.
 - A report's row that can't be read is rejected by itself, and is listed as it was sent. A blank line isn't a row. A bad header refuses the whole report with 400.

@@ -1,0 +1,230 @@
+// Sends generated uploads to the real server, and compares every reply with the plain model.
+import csv
+import json
+import server/scenarios { Reply, TestClient, power_loss, start }
+import ./model { Aired, Deal, Outcome, Pick, Signed }
+import ./scenes { add_broadcaster, add_script, log_in, post_form, send_contract, with_server }
+
+// Each is a row that can't be read. A "?" is sent as a byte that isn't UTF-8.
+table Unreadable | text: Str                             | code: Str {
+  open_quote     | "\"Film 0,Land 0,Medium 0,2027-03-01" | "not_csv"
+  latin_1        | "Film ?,Land 0,Medium 0,2027-03-01"   | "not_utf8"
+  short          | "Film 0,Land 0,Medium 0"              | "wrong_cell_count"
+  long           | "Film 0,Land 0,Medium 0,2027-03-01,x" | "wrong_cell_count"
+  no_title       | ",Land 0,Medium 0,2027-03-01"         | "bad_title"
+  no_territory   | "Film 0,,Medium 0,2027-03-01"         | "bad_territory"
+  no_medium      | "Film 0,Land 0,,2027-03-01"           | "bad_medium"
+  no_such_day    | "Film 0,Land 0,Medium 0,2027-02-29"   | "bad_date"
+}
+
+table reason_for(code: Str) -> Str {
+  "unknown_title"        => "there is no grant for this title"
+  "unlicensed_territory" => "no grant for this title covers this territory"
+  "unlicensed_medium"    => "no grant for this title covers this medium in this territory"
+  "outside_window"       => "no grant for this title, territory and medium covers this air date"
+  "not_csv"              => "the row has a misplaced quote or carriage return"
+  "not_utf8"             => "the row isn't UTF-8 text"
+  "wrong_cell_count"     => "the row doesn't have one cell for each column"
+  "bad_title"            => "the title is blank or too long"
+  "bad_territory"        => "the territory is blank or too long"
+  "bad_medium"           => "the medium is blank or too long"
+  "bad_date"             => "the air date isn't a date, written as in 2027-03-01"
+  else                   => "a code that the model doesn't know"
+}
+
+type Line = aired(Aired) | unreadable(Unreadable) | blank
+type MoreDeals = List<Deal> where it.size <= 2
+type Lines = List<Line> where it.size <= 8
+
+// Generated files are seldom equal, so two of the actions send the last file again.
+type Action =
+  | contract(document: Pick, first: Deal, more: MoreDeals)
+  | same_terms(document: Pick)
+  | report(by: Pick, lines: Lines)
+  | same_report(by: Pick)
+  | power_loss
+
+type Actions = List<Action> where it.size <= 12
+
+// What the server has acknowledged. `reply` is the body that it sent.
+data SentContract { id: Text, document: Pick, deals: List<Deal>, reply: Text }
+data SentReport { id: Text, by: Pick, lines: List<Line>, sheets: Sheets, reply: Text }
+
+// The cells of a report's two downloads, below their headings.
+data Sheets { accepted: List<List<Text>> = [], rejected: List<List<Text>> = [] }
+
+type Office {
+  manager: TestClient,
+  broadcasters: List<Text>,
+  scripts: List<TestClient>,
+  grants: List<Signed> = [],
+  contracts: List<SentContract> = [],
+  reports: List<SentReport> = [],
+}
+
+fn Office.open() -> Office {
+  manager = log_in("admin")
+  broadcasters: List<Text> = [add_broadcaster(manager, "Arte"), add_broadcaster(manager, "Nine")]
+  Office { manager, broadcasters, scripts: broadcasters.map(id => add_script(manager, id).0) }
+}
+
+fn Office.send_contract(edit self, document: Pick, deals: [Deal]) {
+  rows = deals.map(deal => deal.row()).join("\n")
+  reply = send_contract(@manager, "document {document}", [rows])
+  if @contracts.first_where(it => it.document == document and it.deals == deals) is some(earlier) {
+    expect reply.status() == 200 and reply.body == earlier.reply
+    return
+  }
+
+  // A line is at fault if it can't join the stored grants and the sound lines above it.
+  var sound = copy @grants, at_fault = List<Signed>()
+  for new in model.signed_in("", deals) {
+    collides = model.has_shared_exclusive_right(sound.map(it => it.deal) + [new.deal])
+    if collides { at_fault.push(new) } else { sound.push(new) }
+  }
+
+  if not at_fault.is_empty() { return check_refusal(reply, at_fault, sound) }
+  expect reply.status() == 201
+  id = reply.text_at("id")
+  check_grants(reply, model.signed_in(id, deals))
+  @grants.append(model.signed_in(id, deals))
+  @contracts.push(SentContract { id, document, deals, reply: reply.body })
+}
+
+fn check_refusal(reply: Reply, at_fault: [Signed], sound: [Signed]) {
+  expect reply.status() == 409 and reply.int_at("collisions.size") == at_fault.size
+  for index, refused in at_fault {
+    collision = json.parse(reply.json_at("collisions.{index}"))
+    named = (collision.at("with_contract").opt_text() else "", collision.at("with_line").int())
+    expect collision.at("line").int() == refused.line
+    expect sound.any(other => {
+      (other.contract, other.line) == named
+        and model.has_shared_exclusive_right([refused.deal, other.deal])
+    })
+  }
+}
+
+// Writes each grant in a reply as a line of a term sheet again.
+fn check_grants(reply: Reply, expected: [Signed]) {
+  shown = List.filled_by(reply.int_at("grants.size"), i => {
+    grant = json.parse(reply.json_at("grants.{i}"))
+    cells: List<Text> = [
+      grant.at("title").text(),
+      grant.at("territories").decode<List<Text>>().join(";"),
+      grant.at("media").decode<List<Text>>().join(";"),
+      grant.at("start").text(),
+      grant.at("end").text(),
+      "{grant.at("exclusive").bool()}",
+    ]
+
+    (grant.at("contract").text(), grant.at("line").int(), cells.join(","))
+  })
+
+  expect shown == expected.map(it => (it.contract, it.line, it.deal.row()))
+}
+
+fn Office.send_report(edit self, by: Pick, lines: [Line]) {
+  file = report_file(lines)
+  reply = post_form(@scripts[by], "/reports", [:file("report", "march.csv", "text/csv", file)])
+  counted = @reports.filter(it => it.by == by and not it.sheets.accepted.is_empty())
+  if counted.first_where(it => it.lines == lines) is some(earlier) {
+    expect reply.status() == 200 and reply.body == earlier.reply
+    return
+  }
+
+  sheets = expected_sheets(lines, @grants)
+  expect reply.status() == 201 and reply.text_at("broadcaster") == @broadcasters[by]
+  expect reply.int_at("rows_read") == lines.count(line => line is not :blank)
+  expect reply.int_at("accepted") == sheets.accepted.size
+  expect reply.int_at("rejected") == sheets.rejected.size
+  @reports.push(SentReport { id: reply.text_at("id"), by, lines, sheets, reply: reply.body })
+}
+
+fn report_file(lines: [Line]) -> List<u8> {
+  texts = lines.map(line => match line {
+    :aired(aired) => "{aired.row()}\n"
+    :unreadable(row) => "{row.text}\n"
+    :blank => "\n"
+  })
+
+  concat(["title,territory,medium,air_date\n", texts.join("")]).replace("?", [0xe9])
+}
+
+fn expected_sheets(lines: [Line], grants: [Signed]) -> Sheets {
+  var sheets = Sheets {}
+  for index, line in lines {
+    number = "{index + 2}"
+    match line {
+      :aired(aired) => {
+        cells = "{number},{aired.row()}".split(',').map(cell => "{cell}")
+        match model.outcome_of(aired, grants) {
+          :accepted(contract, at) => sheets.accepted.push(cells + [contract, "{at}"])
+          :rejected(code) => sheets.rejected.push(cells + [code, reason_for(code), ""])
+        }
+      }
+      :unreadable(row) => {
+        text = row.text.replace("?", "\u{fffd}")
+        sheets.rejected.push([number, "", "", "", "", row.code, reason_for(row.code), text])
+      }
+      :blank => {}
+    }
+  }
+
+  sheets
+}
+
+// Reads back all that was acknowledged, and checks that nothing else is listed.
+fn Office.audit(self) {
+  check_grants(@manager.get("/grants?limit=200"), @grants.sorted_by(it => it.deal.title))
+  for sent in @contracts {
+    expect @manager.get("/contracts/{sent.id}").body == sent.reply
+    expect @manager.get("/contracts/{sent.id}/document").body == "document {sent.document}"
+  }
+
+  newest_first = @reports.reversed().map(sent => sent.reply).join(",")
+  expect @manager.get("/reports").json_at("reports") == "[{newest_first}]"
+  for sent in @reports {
+    expect @cells_in("/reports/{sent.id}/accepted.csv") == sent.sheets.accepted
+    expect @cells_in("/reports/{sent.id}/rejected.csv") == sent.sheets.rejected
+  }
+}
+
+fn Office.cells_in(self, path: Str) -> List<List<Text>> {
+  csv.rows(@manager.get(path).body, ',')[1..]
+}
+
+fn every_airing() -> List<Line> {
+  List.filled_by(40, n => {
+    Line.aired(Aired { title: n % 2, territory: n / 2 % 2, medium: n / 4 % 2, day: n / 8 + 1 })
+  })
+}
+
+test "the server answers as the model does" (actions: Actions) with scenarios {
+  set_time_limit(5m)
+  with_server(() => {
+    var office = Office.open(), last_deals = List<Deal>(), last_lines = every_airing()
+    for action in actions {
+      match action {
+        :contract(document, first, more) => {
+          last_deals = [first] + more
+          office.send_contract(document, last_deals)
+        }
+        :same_terms(document) => if not last_deals.is_empty() {
+          office.send_contract(document, last_deals)
+        }
+        :report(by, lines) => {
+          last_lines = lines
+          office.send_report(by, lines)
+        }
+        :same_report(by) => office.send_report(by, last_lines)
+        :power_loss => {
+          power_loss()
+          start([])
+        }
+      }
+    }
+
+    office.send_report(0, every_airing())
+    office.audit()
+  })
+}
