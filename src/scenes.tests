@@ -34,8 +34,8 @@ pub fn add_broadcaster(manager: TestClient, name: Str) -> Text {
 // Returns a script that signs in with a new key, and that key's id.
 pub fn add_script(manager: TestClient, broadcaster: Str) -> (TestClient, Text) {
   made = manager.post("/broadcasters/{broadcaster}/keys", `{"label":"monthly"}`)
-  script = as_user("script").with_header("authorization", "Bearer {made.text_at("key")}")
-  (script, made.text_at("id"))
+  key_id = made.text_at("id")
+  (as_user("script {key_id}").with_header("authorization", "Bearer {made.text_at("key")}"), key_id)
 }
 
 pub fn send_report(client: TestClient, rows: [Str]) -> Reply {
