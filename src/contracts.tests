@@ -2,7 +2,7 @@ import codec
 import sha256
 import tasks
 import server/scenarios {
-  count_files_containing, count_writes_containing, kill, start, stored_rows, wait,
+  becomes_true, count_files_containing, count_writes_containing, kill, start, stored_rows, wait,
 }
 import ./scenes { log_in, post_form, send_contract, with_server }
 
@@ -92,5 +92,28 @@ test "a refused contract leaves no trace, in the tables or on the disk" with sce
     expect writes_of("Day Boat", "the second document") == (0, 0)
     expect count_files_containing("the first document") == 1
     expect count_files_containing("the second document") == 0
+  })
+}
+
+// The document is saved before the grants are checked, so a failure can come between the two.
+test "whatever fails, a refused contract's document doesn't stay on the disk" with scenarios {
+  set_time_limit(5m)
+  with_server(() => {
+    admin = log_in("admin")
+    expect send_contract(admin, "the first document", [exclusive]).status() == 201
+    stored = admin.get("/grants").body
+    reply = simulate(() => send_contract(admin, "the second document", [unrelated, overlapping]))
+
+    // If the upload is cut short, or the disk won't delete its file, the next start clears that.
+    was_delete_refused = FileControl.remove_in.calls.any(call => call.result is :failed(_))
+    if reply.end is not :status(409) or was_delete_refused {
+      kill()
+      start([])
+    }
+
+    expect admin.get("/grants").body == stored
+    expect writes_of("Day Boat", "the second document") == (0, 0)
+    expect becomes_true(1m, () => count_files_containing("the second document") == 0)
+    expect count_files_containing("the first document") == 1
   })
 }

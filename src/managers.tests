@@ -1,4 +1,5 @@
-import server/scenarios { anonymous, power_loss, start }
+import tasks
+import server/scenarios { anonymous, becomes_true, count_files_containing, power_loss, start }
 import ./scenes {
   add_broadcaster, add_manager, add_script, log_in, send_contract, send_report, with_server,
 }
@@ -26,6 +27,25 @@ test "a manager's contracts stay after they've left" with scenarios {
     expect admin.delete("/managers/{ann_id}").status() == 204
     expect admin.get("/contracts/{id}").text_at("uploaded_by") == ann_id
     expect admin.get("/contracts/{id}/document").body == "signed"
+  })
+}
+
+test "a manager who is disabled during an upload stores nothing" with scenarios {
+  with_server(() => {
+    admin = log_in("admin")
+    ann_id = add_manager(admin, "ann")
+    ann = log_in("ann").with_slow_body(10s)
+    (sent, disabled) = tasks.all(
+      () => send_contract(ann, "Ann's document", ["A,FR,tv,2027-01-01,2028-01-01,yes"]),
+      () => {
+        _ = tasks.sleep(5s)
+        admin.delete("/managers/{ann_id}")
+      },
+    )
+
+    expect disabled.status() == 204 and sent.status() == 401
+    expect admin.get("/grants").int_at("grants.size") == 0
+    expect becomes_true(1m, () => count_files_containing("Ann's document") == 0)
   })
 }
 

@@ -75,6 +75,66 @@ test "a report needs a key that hasn't been revoked" with scenarios {
   })
 }
 
+test "once a revocation is acknowledged, a report that was under way isn't stored" with scenarios {
+  with_one_grant((admin, _) => {
+    nine = add_broadcaster(admin, "Channel 9")
+    (script, key_id) = add_script(admin, nine)
+    (sending_time, delay) = each((0s, 0s), (10s, 5s))
+    (sent, listed_by_then) = simulate(
+      only: [],
+      () => tasks.all(
+        () => send_report(script.with_slow_body(sending_time), [covered]),
+        () => {
+          _ = tasks.sleep(delay)
+          expect admin.delete("/broadcasters/{nine}/keys/{key_id}").status() == 204
+          admin.get("/reports").json_at("reports")
+        },
+      ),
+    )
+
+    expect admin.get("/reports").json_at("reports") == listed_by_then
+    if listed_by_then == "[]" {
+      expect sent.status() == 401
+    } else {
+      expect sent.status() == 201 and listed_by_then == "[{sent.body}]" and delay == 0s
+    }
+  })
+}
+
+test "a report that arrives with a contract is judged by all of its grants, or by none"
+    with scenarios {
+  with_one_grant((admin, script) => {
+    terms = ["A,FR,tv,2027-01-01,2028-01-01,yes", "B,FR,tv,2027-01-01,2028-01-01,yes"]
+    (report, contract) = simulate(
+      only: [],
+      () => tasks.all(
+        () => send_report(script, ["A,FR,tv,2027-03-01", covered, "B,FR,tv,2027-03-01"]),
+        () => send_contract(admin, "late", terms),
+      ),
+    )
+
+    expect contract.status() == 201 and report.status() == 201
+    accepted = admin.get("/reports/{report.text_at("id")}/accepted.csv").body
+    if accepted.contains(contract.text_at("id")) {
+      expect counts_in(report) == (3, 3, 0)
+    } else {
+      expect counts_in(report) == (3, 1, 2)
+    }
+  })
+}
+
+// A title's key is part of a table's key, and normalizing makes this character three times as long.
+test "the longest title can be granted and aired" with scenarios {
+  with_one_grant((admin, script) => {
+    title = each("\u{1d160}".repeat(250), "a" + "\u{0}".repeat(999))
+    terms = "{title},FR,tv,2027-01-01,2028-01-01,yes"
+    expect send_contract(admin, "long", [terms]).status() == 201
+    expect send_contract(admin, "as long", [terms]).status() == 409
+    report = send_report(script, ["{title},FR,tv,2027-03-01", "{title}a,FR,tv,2027-03-01"])
+    expect counts_in(report) == (2, 1, 1)
+  })
+}
+
 test "a broadcaster's keys share its daily limit" with scenarios {
   with_one_grant((admin, arte_script) => {
     nine = add_broadcaster(admin, "Channel 9")
