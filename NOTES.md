@@ -28,5 +28,6 @@
 - If a broadcaster sends the very same file again, and any of its rows were accepted, it gets the first report with 200 and nothing is counted twice.
 - A row is judged once, against the grants that are stored when it arrives. After a late contract, the broadcaster sends just the rejected rows again.
 - If several grants cover a row, it's recorded under the one that was stored first.
+- A script is told how many of its rows were accepted, but not which or why. A report of one row does tell it whether that airing is licensed.
 - A broadcaster may try to send 500 reports in 24 hours.
 - Making a key needs no password in the first ten minutes after logging in. A key keeps working after the manager who made it is disabled.

@@ -33,7 +33,7 @@ Callers send their token or key as a bearer token. A list takes `limit` (up to 2
 
 | Route | Who | What it does |
 |-|-|-|
-| `POST /contracts` | manager | Takes the files `contract` and `terms`. A 409 lists each `line` that collides, with the other grant's `with_contract` and `with_line` |
+| `POST /contracts` | manager | Takes the files `contract` and `terms`. A 409 lists each `line` that's at fault, with the other grant's `with_contract` and `with_line` |
 | `GET /contracts/:id` | manager | Shows a contract and its grants. Add `/document` for the signed file |
 | `GET /grants?title=` | manager | Finds the grants whose title contains that text |
 | `POST /reports` | broadcaster's key | Takes the file `report`, and replies with `rows_read`, `accepted` and `rejected` |
@@ -53,12 +53,26 @@ Term sheets and reports are CSV in UTF-8, with the columns shown above, in any o
 A contract's upload may take 50 MiB, of which the term sheet may take 5 MiB and have 5,000 grants. A report's may take 20 MiB and have 100,000 rows. The largest uploads take a few seconds, during which other writes may wait.
 
 ## What's proved, and what's tested
-**Proved,** taking the store library's word for how its tables work:
-- No route can leave two stored grants sharing a title, a medium, a territory and a day if either is exclusive. So an airing under an exclusive grant is licensed by no other.
-- Adding a contract either stores all of its grants or changes no contract or grant, and it's only refused for a real collision.
-- Each row that was read gets one verdict. A readable row is accepted exactly when one stored grant covers it, and if it's rejected, what the reason says is true.
-- Adding a report stores each of its rows under that verdict, and its counts add up to the rows read.
+The proofs take the store library's word for how its tables work. They're about calls that finish, and a change that panics saves nothing.
 
-**Checked at every write:** the rule on exclusive grants again, that accepted usage has a grant that covers it, that a report is stored with all of its rows, that a grant has its contract, and that none of these is changed or removed.
+**Proved of every route,** including any that's added later, for a store that starts empty. Each is also checked at every write.
+- No two stored grants share a title, a medium, a territory and a day if either is exclusive. So an airing under an exclusive grant is licensed by no other.
+- Each accepted row is recorded under a stored grant that covers it.
+- Each report has exactly as many stored rows, accepted and rejected, as its counts say, and no row is stored without its report.
+- Each grant has a stored contract.
+- No broadcaster, contract, grant, report or row is ever changed or removed.
 
-**Only tested:** reading the CSV files into grants and rows, which spellings count as the same name, how the routes pass files to the proved code and word its answers, search and downloads, who may use each route, deleting a refused contract's document, and surviving crashes, disk faults and simultaneous uploads. Generated files are compared with a plain model of the spec, and test/largest.sh sends the largest uploads to the built server.
+**Proved of the functions that the two upload routes call:**
+- Adding a contract either stores it with all of its grants, or changes no contract or grant. It keeps the earlier ones, adds no others, and is only refused for a real collision.
+- Each row that was read gets one verdict. A readable row is accepted exactly when a grant covers it, among those that were stored when it was judged. It goes under the first such grant, by contract id and then by line. If it's rejected, its reason is the first of title, territory, medium and date that no grant matches along with those before it.
+- Adding a report stores its record, and each of its rows under that verdict. It keeps the earlier reports and rows, adds no others, and its counts add up to the rows read.
+- A contract counts as a repeat exactly when a stored one has the same two hashes. A report does exactly when the same broadcaster has had rows accepted from a file with its hash.
+
+**Only tested:**
+- Reading the CSV files into grants and rows, so that no row is skipped or read twice, and which spellings count as the same name.
+- That the routes accept valid uploads, pass the right files, hashes and broadcaster to the proved code, and word its answers truly. src/routes.tests sends generated uploads to the server, with unreadable rows, repeats and power losses. It compares the replies, the list of grants and the downloads with a plain model of the spec, down to each row's grant or reason.
+- That contract ids are in the order of storing, even after the clock goes back.
+- Which lines a refusal lists, deleting a refused contract's document, search and paging.
+- Who may use each route, that a key outlasts the manager who made it, and that revoking a key or disabling a manager stops an upload that's under way.
+- That no reply shows a script or a stranger another broadcaster's reports, or more about the grants than how many of the script's own rows they cover.
+- Surviving crashes, disk faults and simultaneous uploads. test/largest.sh sends the largest uploads to the built server.
