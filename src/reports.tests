@@ -105,10 +105,16 @@ test "a report that arrives with a contract is judged by all of its grants, or b
     with scenarios {
   with_one_grant((admin, script) => {
     terms = ["A,FR,tv,2027-01-01,2028-01-01,yes", "B,FR,tv,2027-01-01,2028-01-01,yes"]
+
+    // The contract has its document to save first, so without a delay the report always wins.
+    delay = Duration.from_ms(each(0..12))
     (report, contract) = simulate(
       only: [],
       () => tasks.all(
-        () => send_report(script, ["A,FR,tv,2027-03-01", covered, "B,FR,tv,2027-03-01"]),
+        () => {
+          _ = tasks.sleep(delay)
+          send_report(script, ["A,FR,tv,2027-03-01", covered, "B,FR,tv,2027-03-01"])
+        },
         () => send_contract(admin, "late", terms),
       ),
     )
