@@ -41,6 +41,15 @@ test "a refusal says which lines collide, and with what" with scenarios {
   })
 }
 
+test "territories on separate lines of a cell collide, whatever ends the lines" with scenarios {
+  with_server(() => {
+    admin = log_in("admin")
+    expect send_contract(admin, "first", [exclusive]).status() == 201
+    listed = "Night Train,\"GB\rDE\",tv,2027-01-01,2027-07-01,no"
+    expect send_contract(admin, "second", [listed]).status() == 409
+  })
+}
+
 test "the same files sent again are the same contract" with scenarios {
   with_server(() => {
     admin = log_in("admin")
