@@ -61,3 +61,33 @@ test "any rows are read or refused" (rows: List<u8>) {
   outcome = refusal_of(concat([header, rows]))
   expect outcome.starts_with("400 ") or outcome == "it was read"
 }
+
+// These are the punctuation in NOTES.md, and all that Unicode says must end a line (UAX #14).
+table Separator | text: Str {
+  semicolon     | ";"
+  comma         | ","
+  line_feed     | "\n"
+  vertical_tab  | "\u{b}"
+  form_feed     | "\u{c}"
+  cr            | "\r"
+  next_line     | "\u{85}"
+  line          | "\u{2028}"
+  paragraph     | "\u{2029}"
+}
+
+data Gap { first: Separator, more: List<Separator>, is_padded: Bool }
+
+fn Gap.text(self) -> Text {
+  separators = ([@first] + @more).map(separator => separator.text).join("")
+  if @is_padded { " {separators}\t" } else { separators }
+}
+
+test "a cell gives just the names that it lists, however they're separated" (gaps: List<Gap>) {
+  listed = List.filled_by(gaps.size + 1, i => "New Name {i}")
+  var list = copy listed[0]
+  for i, gap in gaps { list.add("{gap.text()}{listed[i + 1]}") }
+
+  terms = read("{header}A,\"{list}\",\"{list}\",2027-01-01,2027-07-01,no")
+  expect terms.map(term => (term.grant.territories.texts(), term.grant.media.texts()))
+    == [(listed, listed)]
+}
