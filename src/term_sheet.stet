@@ -12,7 +12,6 @@ const max_bytes = 5 << 20
 const max_names_in_cell = 1_000
 const max_columns = 200
 const columns: List<Literal> = ["title", "territories", "media", "start", "end", "exclusive"]
-const list_separators = ascii_set(";,\n")
 
 // A grant, and the line of the term sheet that gives it.
 pub data Term { line: Int, grant: Grant }
@@ -60,7 +59,7 @@ fn read_grant(row: csv.Reader) -> Grant {
 
 fn read_names(row: csv.Reader, column: Literal) -> Names {
   var found = List<Name>()
-  for part in cell(row, column).split_in(list_separators) {
+  for part in unicode.split_where(cell(row, column), is_list_separator) {
     if part.is_blank() { continue }
     if found.size == max_names_in_cell {
       fail mistake_on(row.line, "{column} has more than {max_names_in_cell} names")
@@ -71,6 +70,11 @@ fn read_names(row: csv.Reader, column: Literal) -> Names {
 
   if found.is_empty() { fail mistake_on(row.line, "{column} is blank") }
   Names.of(found)
+}
+
+// Any line break that was left in a name would count as a space, and make two names into one.
+fn is_list_separator(character: Char) -> Bool {
+  character is ';' | ',' | '\n'..='\r' | '\u{85}' | '\u{2028}' | '\u{2029}'
 }
 
 fn read_name(written: Str, column: Literal, line: Int) -> Name {
