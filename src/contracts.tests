@@ -50,6 +50,15 @@ test "territories on separate lines of a cell collide, whatever ends the lines" 
   })
 }
 
+test "a control character in a title doesn't get a grant past an exclusive one" with scenarios {
+  with_server(() => {
+    admin = log_in("admin")
+    expect send_contract(admin, "first", [exclusive]).status() == 201
+    pasted = exclusive.replace("Night", "Ni\u{2}ght")
+    expect send_contract(admin, "second", [pasted]).status() == 409
+  })
+}
+
 test "the same files sent again are the same contract" with scenarios {
   with_server(() => {
     admin = log_in("admin")
