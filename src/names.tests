@@ -26,3 +26,20 @@ test "a set keeps the first spelling of each name" {
   expect names.overlaps(Names.of([Name.read("GB"), Name.read("Fr")]))
   expect not names.overlaps(Names.of([Name.read("GB")]))
 }
+
+// Unicode doesn't say how an unassigned or private character is drawn, so those are left out.
+test "in the whole of Unicode, what's drawn counts, and what isn't doesn't" {
+  set_time_limit(2m)
+  for code in 0..=0x10ffff {
+    character = Char.of(u32(code)) else continue
+    if unicode.category(character) is :unassigned | :private_use { continue }
+    key = key_of("a{character}b")
+    if character.is_space() {
+      expect (code, key) == (code, "a b")
+    } else if character.is_unsafe_to_print() or unicode.is_default_ignorable(character) {
+      expect (code, key) == (code, "ab")
+    } else {
+      expect key != "ab" and key != "a b"
+    }
+  }
+}
