@@ -9,7 +9,7 @@ pub const max_name_bytes = 1_000
 
 // `text` is the name as it was written. Compare names only by `key`.
 pub type Name { pub readonly text: Text, pub readonly key: Text }
-pub Name is store.Row, Equal
+pub Name is Equal
 
 pub type BadName = blank | too_long
 
@@ -25,15 +25,20 @@ pub fn Name.read(written: Str) -> Name {
 pub fn key_of(written: Str) -> Text {
   var visible = ""
   for character in written.chars {
-    if not unicode.is_default_ignorable(character) { visible.push_char(character) }
+    if not is_invisible(character) { visible.push_char(character) }
   }
 
   unicode.name_key(unicode.words(visible).join(" "))
 }
 
+fn is_invisible(character: Char) -> Bool {
+  unicode.is_default_ignorable(character)
+    or (unicode.category(character) is :control and not character.is_space())
+}
+
 // A set of names, which keeps the first spelling of each.
 pub type Names { pub readonly text_by_key: Map<Text, Text> = Map() }
-pub Names is store.Row, Equal
+pub Names is Equal
 
 pub fn Names.of(names: [Name]) -> Names {
   var text_by_key = Map<Text, Text>()
@@ -53,3 +58,22 @@ pub fn Names.overlaps(self, other: Names) -> Bool {
 }
 
 pub fn Names.texts(self) -> List<Text> { @text_by_key.values() }
+
+// Keys are stored, so a change to `key_of` needs a new version of these two, of `Usage` and of the
+// grants' keys. In version 1, a key kept its control characters.
+pub Name is store.Row {
+  version = 2
+  fn upgrade(take old: NameV1) -> Name { Name { text: old.text, key: key_of(old.key) } }
+}
+
+pub Names is store.Row {
+  version = 2
+  fn upgrade(take old: NamesV1) -> Names {
+    Names.of(old.text_by_key.map((key, text) => Name { text, key: key_of(key) }))
+  }
+}
+
+data NameV1 { text: Text, key: Text }
+data NamesV1 { text_by_key: Map<Text, Text> }
+pub NameV1 is store.Row
+pub NamesV1 is store.Row

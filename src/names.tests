@@ -43,3 +43,14 @@ test "in the whole of Unicode, what's drawn counts, and what isn't doesn't" {
     }
   }
 }
+
+test "a name that version 1 stored gets the key that it would get today" {
+  expect Name.upgrade(NameV1 { text: "Ni\u{2}ght", key: "ni\u{2}ght" }) == Name.read("Ni\u{2}ght")
+  stored: Map<Text, Text> = Map.of_pairs([("f\u{2}r", "F\u{2}R"), ("de", "DE"), ("fr", "FR")])
+  expect Names.upgrade(NamesV1 { text_by_key: stored })
+    == Names.of([Name.read("F\u{2}R"), Name.read("DE")])
+}
+
+test "an upgrade leaves a sound key as it is" (written: Text) {
+  expect key_of(key_of(written)) == key_of(written)
+}

@@ -1,6 +1,7 @@
 // The stored contracts and their grants. Only this module can edit them.
 import server/attachments
 import server/store
+import ./names
 import ./rights { Grant }
 import ./term_sheet { Term }
 
@@ -38,7 +39,10 @@ pub type Registry {
   pub readonly grants: Grants = store.Table(),
 }
 
-pub Registry is store.Tables
+pub Registry is store.Tables { grants as store.key_version(2, by: upgrade_key) }
+
+// Gives a key the same title that `Name.upgrade` gives its grant.
+fn upgrade_key(old: GrantKey) -> GrantKey? { (names.key_of(old.0), old.1, old.2) }
 
 pub fn Registry.new() -> Registry { Registry {} }
 

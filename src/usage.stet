@@ -1,4 +1,6 @@
 // Decides which rows of a report are accepted, and why each of the others is rejected.
+import server/store
+import ./names
 import ./registry { GrantKey, Grants, is_filed_by_title }
 import ./report_file { Flaw, Row }
 import ./rights { Airing, Grant, licenses }
@@ -12,6 +14,18 @@ pub table Gap          | words: Str {
 }
 
 pub data Usage { airing: Airing, grant: GrantKey }
+
+// `grant` has to follow the grants' keys to their version 2.
+pub Usage is store.Row {
+  version = 2
+  fn upgrade(take old: UsageV1) -> Usage {
+    (title, contract, line) = old.grant
+    Usage { airing: old.airing, grant: (names.key_of(title), contract, line) }
+  }
+}
+
+data UsageV1 { airing: Airing, grant: GrantKey }
+pub UsageV1 is store.Row
 
 // A rejection can't be made without its reason.
 pub type Rejection = unlicensed(Airing, Gap) | flawed(flaw: Flaw, text: Text)
