@@ -93,3 +93,5 @@ test "every line starts a row, unless it's blank or follows an open quote" (piec
 test "any bytes after the header are read" (rows: List<u8>) {
   expect refusal_of(concat([header, rows])) == "it was read"
 }
+
+test "a line of spaces isn't a row" { expect read("{header} \t\n{good_row}") == [good_row_at(3)] }

@@ -91,3 +91,12 @@ test "a cell gives just the names that it lists, however they're separated" (gap
   expect terms.map(term => (term.grant.territories.texts(), term.grant.media.texts()))
     == [(listed, listed)]
 }
+
+test "two ignored columns may have the same heading" {
+  expect read("Notes,{header.trim()},notes\na,{good_row.trim()},b")
+    == [Term { line: 2, grant: grant() }]
+}
+
+test "a line of spaces isn't a grant" {
+  expect read("{header} \t\n{good_row}") == [Term { line: 3, grant: grant() }]
+}
