@@ -4,12 +4,11 @@ import csv
 import error
 import time { Date }
 import unicode
+import ./columns { max_columns }
 import ./names { Name }
 import ./rights { Airing }
 
 pub const max_rows = 100_000
-
-const max_columns = 200
 
 pub table Flaw     | words: Str {
   not_utf8         | "the row isn't UTF-8 text"
@@ -78,28 +77,29 @@ fn next_row(edit reader: csv.LineReader, file: [u8], edit at: Size) -> csv.LineR
       return none
     }
 
-    if outcome is not :need_input { return outcome }
+    is_blank =
+      outcome is :row and reader.row.size == 1 and reader.raw_lines().utf8_lossy().is_blank()
+    if outcome is not :need_input and not is_blank { return outcome }
   }
 }
 
-fn read_header(cells: [Text]) -> Layout {
-  headings = cells.map(cell => cell.trim().lower_ascii())
+fn read_header(header: [Text]) -> Layout {
   Layout {
-    title: find_column(headings, "title"),
-    territory: find_column(headings, "territory"),
-    medium: find_column(headings, "medium"),
-    air_date: find_column(headings, "air_date"),
-    width: cells.size,
+    title: find_column(header, "title"),
+    territory: find_column(header, "territory"),
+    medium: find_column(header, "medium"),
+    air_date: find_column(header, "air_date"),
+    width: header.size,
   }
 }
 
-fn find_column(headings: [Text], name: Literal) -> Size {
-  if headings.count(heading => heading == name) > 1 {
-    fail bad_header("the report has more than one column called {name}")
+fn find_column(header: [Text], name: Literal) -> Size {
+  columns.find(header, name) catch problem {
+    fail match problem {
+      :missing => bad_header("the report has no column called {name}")
+      :repeated => bad_header("the report has more than one column called {name}")
+    }
   }
-
-  headings.find_where(heading => heading == name)
-    else fail bad_header("the report has no column called {name}")
 }
 
 fn bad_header(reason: error.Sentence) -> error.Error {

@@ -3,6 +3,7 @@ import csv
 import error
 import time { Date }
 import unicode
+import ./columns { max_columns }
 import ./names { Name, Names, max_name_bytes }
 import ./rights { Grant, Window }
 
@@ -10,11 +11,20 @@ pub const max_grants = 5_000
 
 const max_bytes = 5 << 20
 const max_names_in_cell = 1_000
-const max_columns = 200
-const columns: List<Literal> = ["title", "territories", "media", "start", "end", "exclusive"]
 
 // A grant, and the line of the term sheet that gives it.
 pub data Term { line: Int, grant: Grant }
+
+// Which cell of a row has each value, and how many cells a row has.
+data Layout {
+  title: Size,
+  territories: Size,
+  media: Size,
+  start: Size,
+  end: Size,
+  exclusive: Size,
+  width: Size,
+}
 
 // Fails with 400 at the first mistake, since a contract is stored whole or not at all.
 pub fn read(file: [u8]) -> List<Term> {
@@ -27,48 +37,79 @@ pub fn read(file: [u8]) -> List<Term> {
 }
 
 fn read_rows(text: Str) -> List<Term> {
-  var rows = csv.named_reader(text, ',', max_cells: max_columns), terms = List<Term>()
-  rows.rename_columns(name => name.trim().lower_ascii())
-  for column in columns {
-    if not rows.names.has(column) { fail mistake("the term sheet has no column called {column}") }
-  }
-
-  while rows.next() {
-    // A spreadsheet saves an empty row as a line of commas.
-    if rows.row.all(text_in_cell => text_in_cell.is_blank()) { continue }
+  var rows = csv.reader(text, ','), terms = List<Term>()
+  rows.max_cells = max_columns
+  layout = if next_row(edit rows) { read_header(rows.row) } else { read_header([]) }
+  while next_row(edit rows) {
     if terms.size == max_grants {
       fail error.new(413, "a term sheet may have at most {max_grants} grants")
     }
 
-    terms.push(Term { line: rows.line, grant: read_grant(rows) })
+    terms.push(Term { line: rows.line, grant: read_grant(rows.row, layout, rows.line) })
   }
 
   if terms.is_empty() { fail mistake("the term sheet has no grants") }
   terms
 }
 
-fn read_grant(row: csv.Reader) -> Grant {
-  title = read_name(cell(row, "title"), "title", row.line)
-  (territories, media) = (read_names(row, "territories"), read_names(row, "media"))
-  (start, end) = (read_date(row, "start"), read_date(row, "end"))
-  if end <= start { fail mistake_on(row.line, "end must be after start") }
-  is_exclusive =
-    cell(row, "exclusive").to_bool() else fail mistake_on(row.line, "exclusive must be yes or no")
+// Skips the empty rows, which a spreadsheet saves as lines of commas.
+fn next_row(edit rows: csv.Reader) -> Bool {
+  while rows.next() {
+    if rows.row.any(cell => not cell.is_blank()) { return true }
+  }
+
+  false
+}
+
+fn read_header(header: [Text]) -> Layout {
+  Layout {
+    title: find_column(header, "title"),
+    territories: find_column(header, "territories"),
+    media: find_column(header, "media"),
+    start: find_column(header, "start"),
+    end: find_column(header, "end"),
+    exclusive: find_column(header, "exclusive"),
+    width: header.size,
+  }
+}
+
+fn find_column(header: [Text], name: Literal) -> Size {
+  columns.find(header, name) catch problem {
+    fail match problem {
+      :missing => mistake("the term sheet has no column called {name}")
+      :repeated => mistake("the term sheet has more than one column called {name}")
+    }
+  }
+}
+
+fn read_grant(cells: [Text], layout: Layout, line: Int) -> Grant {
+  if cells.size != layout.width {
+    fail mistake_on(line, "the row doesn't have one cell for each column")
+  }
+
+  title = read_name(cells[layout.title], "title", line)
+  territories = read_names(cells[layout.territories], "territories", line)
+  media = read_names(cells[layout.media], "media", line)
+  start = read_date(cells[layout.start], "start", line)
+  end = read_date(cells[layout.end], "end", line)
+  if end <= start { fail mistake_on(line, "end must be after start") }
+  is_exclusive = unicode.trim(cells[layout.exclusive]).to_bool()
+    else fail mistake_on(line, "exclusive must be yes or no")
   Grant { title, territories, media, window: Window { start, end }, is_exclusive }
 }
 
-fn read_names(row: csv.Reader, column: Literal) -> Names {
+fn read_names(cell: Str, column: Literal, line: Int) -> Names {
   var found = List<Name>()
-  for part in unicode.split_where(cell(row, column), is_list_separator) {
+  for part in unicode.split_where(cell, is_list_separator) {
     if part.is_blank() { continue }
     if found.size == max_names_in_cell {
-      fail mistake_on(row.line, "{column} has more than {max_names_in_cell} names")
+      fail mistake_on(line, "{column} has more than {max_names_in_cell} names")
     }
 
-    found.push(read_name(part, column, row.line))
+    found.push(read_name(part, column, line))
   }
 
-  if found.is_empty() { fail mistake_on(row.line, "{column} is blank") }
+  if found.is_empty() { fail mistake_on(line, "{column} is blank") }
   Names.of(found)
 }
 
@@ -86,13 +127,9 @@ fn read_name(written: Str, column: Literal, line: Int) -> Name {
   }
 }
 
-fn read_date(row: csv.Reader, column: Literal) -> Date {
-  Date.parse(cell(row, column))
-    else fail mistake_on(row.line, "{column} must be a date, as in 2027-03-01")
-}
-
-fn cell(row: csv.Reader, column: Literal) -> Text {
-  unicode.trim(row.get(column) else panic("the header has every column"))
+fn read_date(cell: Str, column: Literal, line: Int) -> Date {
+  Date.parse(unicode.trim(cell))
+    else fail mistake_on(line, "{column} must be a date, as in 2027-03-01")
 }
 
 fn mistake(reason: error.Sentence) -> error.Error { error.bad_request(reason, code: "bad_terms") }

@@ -31,6 +31,8 @@ test "a mistake is reported with its line" {
     ("A,FR,tv,2027-01-01,2027-01-01,no", "end must be after start"),
     ("A,FR,tv,2027-01-01,2026-01-01,no", "end must be after start"),
     ("A,FR,tv,2027-01-01,2027-07-01,", "exclusive must be yes or no"),
+    ("A,FR,tv,2027-01-01,2027-07-01", "the row doesn't have one cell for each column"),
+    ("A,FR,tv,2027-01-01,2027-07-01,no,", "the row doesn't have one cell for each column"),
     ("\"A,FR,tv,2027-01-01,2027-07-01,no", "a quote isn't closed"),
   )
 
@@ -40,6 +42,7 @@ test "a mistake is reported with its line" {
 expect refusal_of(header) == "400 the term sheet has no grants"
 expect refusal_of("") == "400 the term sheet has no column called title"
 expect refusal_of(header.replace("end", "until")) == "400 the term sheet has no column called end"
+expect refusal_of("End,{header}") == "400 the term sheet has more than one column called end"
 expect refusal_of([0xff]) == "400 the term sheet isn't UTF-8 text"
 
 test "a term sheet has a limited number of grants" {
