@@ -59,6 +59,14 @@ test "a control character in a title doesn't get a grant past an exclusive one" 
   })
 }
 
+test "two stray quotes don't make several grants into one" with scenarios {
+  with_server(() => {
+    admin = log_in("admin")
+    (opens, closes) = ("\"{unrelated}", unrelated.replace("Day Boat", "Vinyl 12\""))
+    expect send_contract(admin, "signed", [opens, exclusive, closes]).status() == 400
+  })
+}
+
 test "the same files sent again are the same contract" with scenarios {
   with_server(() => {
     admin = log_in("admin")

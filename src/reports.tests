@@ -23,6 +23,13 @@ test "a report accounts for every row, and outlasts a crash" with scenarios {
   })
 }
 
+test "the rows between two stray quotes are counted and judged" with scenarios {
+  with_one_grant((_, script) => {
+    rows = ["\"Weird Al,FR,tv,2027-03-01", covered, too_late, "Vinyl 12\",FR,tv,2027-03-01"]
+    expect counts_in(send_report(script, rows)) == (4, 1, 3)
+  })
+}
+
 test "a file that isn't a report is refused whole" with scenarios {
   with_one_grant((admin, script) => {
     refused = post_form(script, "/reports", [:file("report", "a.csv", "text/csv", covered)])
