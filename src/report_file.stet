@@ -34,13 +34,7 @@ data Layout { title: Size, territory: Size, medium: Size, air_date: Size, width:
 pub fn read(sent: [u8]) -> List<Row> {
   // Without a final LF, the reader would take a final CR for a line ending only on a rereading.
   file = concat([sent, "\n"])
-  var reader = csv.line_reader(','), at: Size = 0
-  reader.max_cells = max_columns
-
-  // With these, a quote that's never closed spoils its own row, and not the rest of the file.
-  reader.reread_after_error = true
-  reader.max_row_bytes = file.size
-
+  var reader = new_reader(file), at: Size = 0
   if next_row(edit reader, file, edit at) is not some(:row) {
     fail bad_header("the report doesn't begin with a header row of CSV, in UTF-8")
   }
@@ -48,26 +42,60 @@ pub fn read(sent: [u8]) -> List<Row> {
   layout = read_header(reader.row)
   var rows = List<Row>()
   while next_row(edit reader, file, edit at) is some(outcome) {
-    if rows.size == max_rows {
-      fail error.new(413, "a report may have at most {max_rows} rows")
+    if columns.joins_rows(reader.raw_lines(), layout.width, layout.air_date) {
+      add_each_line(edit rows, reader.raw_lines(), reader.line, layout)
+    } else {
+      add_row(edit rows, reader.line, reading_of(outcome, reader, layout))
     }
-
-    reading: Reading = :airing(read_airing(outcome, reader.row, layout)) catch flaw {
-      :flawed(flaw, reader.raw_lines().trim_end().utf8_lossy())
-    }
-
-    rows.push(Row { line: reader.line, reading })
   }
 
   rows
 }
 
+fn new_reader(file: [u8]) -> csv.LineReader {
+  var reader = csv.line_reader(',')
+  reader.max_cells = max_columns
+
+  // With these, a quote that's never closed spoils its own row, and not the rest of the file.
+  reader.reread_after_error = true
+  reader.max_row_bytes = file.size
+  reader
+}
+
+// Reads each line as a row by itself, whatever quotes it leaves open.
+fn add_each_line(edit rows: List<Row>, lines: [u8], first_line: Int, layout: Layout) {
+  var reader = new_reader(lines), at: Size = 0
+  while next_row(edit reader, lines, edit at, may_span_lines: false) is some(outcome) {
+    add_row(edit rows, first_line + reader.line - 1, reading_of(outcome, reader, layout))
+  }
+}
+
+fn add_row(edit rows: List<Row>, line: Int, take reading: Reading) {
+  if rows.size == max_rows {
+    fail error.new(413, "a report may have at most {max_rows} rows")
+  }
+
+  rows.push(Row { line, reading })
+}
+
+fn reading_of(outcome: csv.LineResult, reader: csv.LineReader, layout: Layout) -> Reading {
+  Reading.airing(read_airing(outcome, reader.row, layout)) catch flaw {
+    :flawed(flaw, reader.raw_lines().trim_end().utf8_lossy())
+  }
+}
+
 // Gives the reader lines from `at` on, until it has a row or finds one invalid.
-fn next_row(edit reader: csv.LineReader, file: [u8], edit at: Size) -> csv.LineResult? {
+fn next_row(
+  edit reader: csv.LineReader,
+  file: [u8],
+  edit at: Size,
+  may_span_lines: Bool = true,
+) -> csv.LineResult? {
   loop {
     outcome = if reader.reread_next() is some(reread) {
       reread
-    } else if file[at..].find('\n') is some(length) {
+    } else if (may_span_lines or not reader.is_mid_row())
+        and file[at..].find('\n') is some(length) {
       line_start = at
       at += length + 1
       reader.add_line(file[line_start..at])

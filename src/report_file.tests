@@ -59,6 +59,9 @@ expect refusal_of("Medium,{header}") == "400 the report has more than one column
 test "a report has a limited number of rows" {
   expect read(header + "x\n".repeat(100_000)).size == 100_000
   expect refusal_of(header + "x\n".repeat(100_001)) == "413 a report may have at most 100000 rows"
+
+  between_quotes = "\"{good_row}{good_row}{"x\n".repeat(99_998)}\""
+  expect refusal_of(header + between_quotes) == "413 a report may have at most 100000 rows"
 }
 
 table Piece | text: Str {

@@ -83,6 +83,10 @@ fn find_column(header: [Text], name: Literal) -> Size {
 }
 
 fn read_grant(cells: [Text], layout: Layout, line: Int) -> Grant {
+  if columns.joins_rows(cells.join(","), layout.width, layout.start) {
+    fail mistake_on(line, "a quote isn't closed until a later row")
+  }
+
   if cells.size != layout.width {
     fail mistake_on(line, "the row doesn't have one cell for each column")
   }
