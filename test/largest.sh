@@ -1,5 +1,6 @@
 #!/bin/sh
 # Sends the built server the largest uploads that it allows, kills it, and reads them back.
+# Then it sends many at once.
 # PROGRAM is the server, and PORT and URL are where it should listen.
 set -e
 export ADMIN_NAME=admin ADMIN_PASSWORD='a long password'
@@ -88,6 +89,25 @@ call 200 "$manager" "/reports/$in_time/accepted.csv"
 same "$(count "$contract")" 100000
 call 200 "$manager" "/reports/$late/rejected.csv"
 same "$(count outside_window)" 100000
+
+kill $server
+wait $server
+
+# A report takes far more memory while it's judged than it took to send, so these don't all fit.
+export STET_MEMORY=1G
+start
+printf 'title,territories,media,start,end,exclusive\nA,FR,tv,2027-01-01,2028-01-01,no\n' >short.csv
+call 201 "$manager" /contracts -F contract=@small.pdf -F terms=@short.csv
+{ echo title,territory,medium,air_date; yes A,FR,tv,2027-03-01 | head -n 100000; } >short.csv
+(
+  for _ in $(seq 50); do
+    curl -s -o /dev/null -w '%{http_code}\n' -H "Authorization: Bearer $script" -F report=@short.csv "$URL/reports" &
+  done
+  wait
+) >>statuses
+sort statuses | uniq -c
+same "$(grep -c 201 statuses)" 1
+same "$(grep -c 200 statuses)" 49
 
 kill $server
 wait $server
