@@ -5,19 +5,23 @@ import multipart
 import server/api_keys
 import server/http { Request, Response, SignedIn }
 import server/rate
+import server/slots
 import server/verbs { Verbs }
 import ./broadcasters
 import ./paging { PageSize, usual_page_size }
 import ./report_file
 import ./report_log { Delivery, Report }
 import ./state { database }
-import ./uploads
+import ./uploads { Upload }
 import ./usage
 
 const max_upload_bytes = 20 << 20
 
 // Stops a script that's stuck in a loop from filling the disk.
 const reports_per_broadcaster = rate.Rate { name: "reports", n: 500, per: 24h }
+
+// A report takes far more memory to judge than to send, so the others wait for their turns.
+const max_reports_at_once = 4
 
 pub fn add_routes(edit router: http.Router<Text>) {
   // This is the only route that a broadcaster's key works on, and a manager's session doesn't.
@@ -56,6 +60,18 @@ fn upload(script: SignedIn<Text>, request: Request, form: multipart.Form) -> Res
   rate.enforce(reports_per_broadcaster, broadcaster)
   file = uploads.file_in(form, "report")
 
+  // All of a broadcaster's keys are one tenant.
+  slots.run_when_free("reports", () => max_reports_at_once, 5m, max_per_tenant: 1, () => {
+    judge_and_store(script, request, broadcaster, file)
+  }) else fail error.unavailable("too many reports are waiting", code: "busy")
+}
+
+fn judge_and_store(
+  script: SignedIn<Text>,
+  request: Request,
+  broadcaster: Str,
+  file: Upload,
+) -> Response {
   // The rows are judged before the change, so that other writers don't wait for that. The change
   // only has to look up each accepted row's own grant.
   (rows, sha256) = database.read(request, state => {
