@@ -118,6 +118,7 @@ test "a refused contract leaves no trace, in the tables or on the disk" with sce
     expect writes_of("Day Boat", "the second document") == (0, 0)
     expect count_files_containing("the first document") == 1
     expect count_files_containing("the second document") == 0
+    expect count_writes_containing("the second document") == 0
   })
 }
 
