@@ -122,25 +122,40 @@ test "a refused contract leaves no trace, in the tables or on the disk" with sce
   })
 }
 
-// The document is saved before the grants are checked, so a failure can come between the two.
-test "whatever fails, a refused contract's document doesn't stay on the disk" with scenarios {
+test "whatever fails, nothing of a refused contract is written to the disk" with scenarios {
   set_time_limit(5m)
   with_server(() => {
     admin = log_in("admin")
     expect send_contract(admin, "the first document", [exclusive]).status() == 201
     stored = admin.get("/grants").body
-    reply = simulate(() => send_contract(admin, "the second document", [unrelated, overlapping]))
+    _ = simulate(() => send_contract(admin, "the second document", [unrelated, overlapping]))
 
-    // If the upload is cut short, or the disk won't delete its file, the next start clears that.
+    expect admin.get("/grants").body == stored
+    expect writes_of("Day Boat", "the second document") == (0, 0)
+    expect count_writes_containing("the second document") == 0
+    expect count_files_containing("the first document") == 1
+  })
+}
+
+// Neither collides with a stored grant when it arrives, so both documents may be saved.
+test "whatever fails, the document that loses a race doesn't stay on the disk" with scenarios {
+  set_time_limit(5m)
+  with_server(() => {
+    admin = log_in("admin")
+    replies =
+      simulate(() => tasks.map_index(2, n => send_contract(admin, "rival {n}", [exclusive])))
+
+    // If an upload is cut short, or the disk won't delete its file, the next start clears that. The
+    // library does so only once the store has a document.
+    stored = admin.get("/grants").int_at("grants.size")
+    expect send_contract(admin, "another", [unrelated]).status() == 201
     was_delete_refused = FileControl.remove_in.calls.any(call => call.result is :failed(_))
-    if reply.end is not :status(409) or was_delete_refused {
+    if replies.any(reply => reply.end is not (:status(201) | :status(409))) or was_delete_refused {
       kill()
       start([])
     }
 
-    expect admin.get("/grants").body == stored
-    expect writes_of("Day Boat", "the second document") == (0, 0)
-    expect becomes_true(1m, () => count_files_containing("the second document") == 0)
-    expect count_files_containing("the first document") == 1
+    expect stored <= 1
+    expect becomes_true(1m, () => count_files_containing("rival ") == stored)
   })
 }
