@@ -7,12 +7,15 @@ import server/attachments
 import server/http { Request, Response, SignedIn }
 import server/verbs { Verbs }
 import ./grants { GrantView }
-import ./registry { Collision, Contract, Registry }
+import ./registry { Collision, Contract, Hashes, Registry, try_adding }
 import ./state { database }
 import ./term_sheet
 import ./uploads
 
 const max_upload_bytes = 50 << 20
+
+// Stands in for a new contract's id. Like that, it sorts after the stored ones, which are in hex.
+const unsaved_id = "unsaved"
 
 pub fn add_routes(edit router: http.Router<Text>) {
   // Each new grant is compared with all the others for its title, which can take seconds.
@@ -38,10 +41,30 @@ fn view(registry: Registry, id: Str) -> ContractView {
 
 fn upload(manager: SignedIn<Text>, request: Request, form: multipart.Form) -> Response {
   (document, sheet) = (uploads.file_in(form, "contract"), uploads.file_in(form, "terms"))
-  (terms, term_sheet_sha256) =
-    request.compute(() => { (term_sheet.read(sheet.content), sheet.sha256()) })
+  (terms, hashes) = request.compute(() => {
+    (
+      term_sheet.read(sheet.content),
+      Hashes { document: document.sha256(), term_sheet: sheet.sha256() },
+    )
+  })
 
-  // The library deletes the document again unless the change puts it in a row.
+  // A refused contract's document shouldn't reach the disk, so look for collisions before saving
+  // it. Grants are final, so one that's found stays true. A repeat would collide with itself.
+  known_collisions = database.read(request, state => {
+    is_repeat = state.registry.find_same_upload(hashes) is not none
+    if is_repeat {
+      []
+    } else {
+      try_adding(state.registry.grants, unsaved_id, terms).collisions
+    }
+  })
+
+  // The write saves nothing, but checks that the manager hasn't been disabled since they began.
+  if not known_collisions.is_empty() {
+    return database.write(request, manager, (_, _) => refusal(unsaved_id, known_collisions))
+  }
+
+  // A rival contract may still be stored first. The library then deletes the document again.
   var sent: Size = 0
   attachments.create(
     manager,
@@ -54,12 +77,12 @@ fn upload(manager: SignedIn<Text>, request: Request, form: multipart.Form) -> Re
       contract = Contract {
         document: file,
         file_name: document.name,
-        term_sheet_sha256,
+        term_sheet_sha256: hashes.term_sheet,
         uploaded_by: tx.user_id,
         uploaded_at: tx.now,
       }
 
-      if state.registry.find_same_upload(contract) is some(earlier) {
+      if state.registry.find_same_upload(hashes) is some(earlier) {
         return http.json_of(200, view(state.registry, earlier))
       }
 

@@ -96,6 +96,10 @@ test "when colliding contracts arrive together, only one is stored" with scenari
     })
 
     expect statuses.sorted() == [201, 409, 409]
+    for i, status in statuses {
+      hash_writes = writes_of("Night Train", "contract {i}").1
+      expect (hash_writes > 0) == (status == 201)
+    }
   })
 }
 

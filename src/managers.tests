@@ -49,6 +49,25 @@ test "a manager who is disabled during an upload stores nothing" with scenarios 
   })
 }
 
+test "a manager who is disabled during an upload isn't told what it collides with" with scenarios {
+  with_server(() => {
+    admin = log_in("admin")
+    terms = ["A,FR,tv,2027-01-01,2028-01-01,yes"]
+    expect send_contract(admin, "signed", terms).status() == 201
+    ann_id = add_manager(admin, "ann")
+    ann = log_in("ann").with_slow_body(10s)
+    (sent, disabled) = tasks.all(
+      () => send_contract(ann, "Ann's document", terms),
+      () => {
+        _ = tasks.sleep(5s)
+        admin.delete("/managers/{ann_id}")
+      },
+    )
+
+    expect disabled.status() == 204 and sent.status() == 401
+  })
+}
+
 test "a manager's keys work after they've left, until another manager revokes them" with scenarios {
   with_server(() => {
     admin = log_in("admin")

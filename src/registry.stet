@@ -119,12 +119,30 @@ pub fn Registry.add(edit self, id: Str, take contract: Contract, terms: [Term]) 
   claim every collision in result { is_real(collision, old @grants, id, terms) }
   claim if is_sound(old @grants) { is_sound(@grants) }
 
-  var grants = copy @grants, collisions = List<Collision>()
+  Trial { grants, collisions } = try_adding(@grants, id, terms)
+  if collisions.is_empty() {
+    @contracts.insert(id, contract)
+    @grants = grants
+  }
+
+  collisions
+}
+
+// What the grants would be with each term that doesn't collide, and a collision for each that does.
+pub data Trial { grants: Grants, collisions: List<Collision> }
+
+pub fn try_adding(stored: Grants, id: Str, terms: [Term]) -> Trial {
+  claim if result.collisions.is_empty() { has_all(result.grants, id, terms) }
+  claim adds_only(result.grants, stored, id, terms)
+  claim every collision in result.collisions { is_real(collision, stored, id, terms) }
+  claim if is_sound(stored) { is_sound(result.grants) }
+
+  var grants = copy stored, collisions = List<Collision>()
   for at, term in terms {
     invariant if collisions.is_empty() { has_all(grants, id, terms[..at]) }
-    invariant every collision in collisions { is_real(collision, @grants, id, terms) }
-    invariant if is_sound(@grants) { is_sound(grants) }
-    invariant adds_only(grants, @grants, id, terms)
+    invariant every collision in collisions { is_real(collision, stored, id, terms) }
+    invariant if is_sound(stored) { is_sound(grants) }
+    invariant adds_only(grants, stored, id, terms)
 
     key: GrantKey = (term.grant.title.key, id, term.line)
     if find_collision(grants, key, term.grant) is some(other) {
@@ -134,12 +152,7 @@ pub fn Registry.add(edit self, id: Str, take contract: Contract, terms: [Term]) 
     }
   }
 
-  if collisions.is_empty() {
-    @contracts.insert(id, contract)
-    @grants = grants
-  }
-
-  collisions
+  Trial { grants, collisions }
 }
 
 // Looks for a grant that collides with `grant`, other than the one at its own `key`.
@@ -163,25 +176,27 @@ pub fn find_collision(grants: Grants, key: GrantKey, grant: Grant) -> GrantKey? 
   none
 }
 
-spec fn has_same_files(a: Contract, b: Contract) -> Bool {
-  a.document.sha256 == b.document.sha256 and a.term_sheet_sha256 == b.term_sheet_sha256
+// The SHA-256 of each of an upload's files.
+pub data Hashes { document: Text, term_sheet: Text }
+
+spec fn has_same_files(stored: Contract, sent: Hashes) -> Bool {
+  stored.document.sha256 == sent.document and stored.term_sheet_sha256 == sent.term_sheet
 }
 
 // Returns the id of the contract that was uploaded with the same two files.
-pub fn Registry.find_same_upload(self, contract: Contract) -> Text? {
+pub fn Registry.find_same_upload(self, sent: Hashes) -> Text? {
   // What's found is acknowledged in place of the upload, which would be lost if the two differed.
   claim if result is some(id) {
-    @contracts.row(id) is some(stored) and has_same_files(stored, contract)
+    @contracts.row(id) is some(stored) and has_same_files(stored, sent)
   }
 
   claim if result is none {
     every id: Text {
-      if @contracts.row(id) is some(stored) { not has_same_files(stored, contract) }
+      if @contracts.row(id) is some(stored) { not has_same_files(stored, sent) }
     }
   }
 
-  files = (contract.document.sha256, contract.term_sheet_sha256)
-  (found, _) = try @contracts.find(it => it.files, files)
+  (found, _) = try @contracts.find(it => it.files, (sent.document, sent.term_sheet))
   found
 }
 

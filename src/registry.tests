@@ -6,9 +6,12 @@ test "a contract is stored with its grants" {
   expect add_contract(edit registry, "a", [grant("Zed"), grant(), grant()]).is_empty()
   expect registry.grants_in("a").map(((key, _)) => key)
     == [("zed", "a", 2), ("night train", "a", 3), ("night train", "a", 4)]
-  expect registry.find_same_upload(contract("a")) == "a"
-  expect registry.find_same_upload(contract("b")) is none
-  expect registry.find_same_upload(Contract { ..contract("a"), term_sheet_sha256: "1" }) is none
+
+  same = Hashes { document: contract("a").document.sha256, term_sheet: "" }
+  expect registry.find_same_upload(same) == "a"
+  expect registry.find_same_upload(Hashes { ..same, document: contract("b").document.sha256 })
+    is none
+  expect registry.find_same_upload(Hashes { ..same, term_sheet: "1" }) is none
 }
 
 test "one collision keeps out the whole contract, whichever grant is the exclusive one" {
