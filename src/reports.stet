@@ -54,15 +54,16 @@ fn view(id: Str, report: Report) -> ReportView {
   ReportView { id, broadcaster, file_name, received_at, rows_read, accepted, rejected }
 }
 
-fn upload(script: SignedIn<Text>, request: Request, form: multipart.Form) -> Response {
+fn upload(script: SignedIn<Text>, request: Request, form: http.Later<multipart.Form>) -> Response {
   broadcaster = api_keys.team_of(database.members(), script)
     else fail error.new(401, "the key has been revoked")
   rate.enforce(reports_per_broadcaster, broadcaster)
-  file = uploads.file_in(form, "report")
 
-  // All of a broadcaster's keys are one tenant.
+  // All of a broadcaster's keys are one tenant. Reading the form copies its file, so that waits
+  // too.
   slots.run_when_free("reports", () => max_reports_at_once, 5m, max_per_tenant: 1, () => {
-    judge_and_store(script, request, broadcaster, file)
+    sent = form.read()
+    judge_and_store(script, request, broadcaster, uploads.file_in(sent, "report"))
   }) else fail error.unavailable("too many reports are waiting", code: "busy")
 }
 
