@@ -6,6 +6,12 @@
 - **Is a new exclusive grant rejected by a stored one that isn't exclusive?** The summary mentions only stored exclusive grants, but the rule says "if either grant is exclusive". The rule is followed.
 - **Do territories or media contain one another?** The spec gives no list, so they are plain names. "Worldwide" doesn't contain "FR", and "UK" isn't "GB". The team has to agree on one set of names.
 - **Can a grant be corrected or ended early?** The spec has no way to, so a stored grant is final, even a mistaken exclusive one.
+- **Which spellings are one title?** Punctuation counts, so "Ocean's Eleven" and "Ocean’s Eleven" are two titles, and each can be licensed exclusively. So are Turkish "Işık" and "IŞIK", and a title in full-width letters and in plain ones. Matching them would also merge some names that really differ. A list of titles with ids would settle it.
+- **Should a key end when the manager who made it is disabled?** It doesn't, so that a broadcaster's script keeps working. But that manager saw the key, and can send reports with it, which can't be removed, until someone revokes it.
+- **May a script learn what's licensed?** It's told how many of its rows were accepted, but not which or why. A report of one row does tell it whether that airing is licensed, to anyone. Leaving the counts out of the reply wouldn't hide that, unless a repeated file were also answered like a new one.
+- **Does a corrected report replace the first?** No. If a broadcaster mends one row and sends the whole file again, the other rows are counted twice. A report names no month, and can't be withdrawn.
+- **Should a refusal list every pair of lines that collide?** It leaves out a line whose only collision is with another listed line. If the manager mends that other line and doesn't remove it, the sheet may be refused again.
+- **Can a note hold a copy of a whole row?** Not on a line of its own. If two lines of a quoted row each have a cell for every column, with a date under `start` or `air_date`, the quotes are taken to be stray. A term sheet is then refused, and each of those lines of a report is read by itself. Following CSV strictly would let two stray quotes hide all the rows between them.
 
 ## Rules that must always hold
 1. A usage row is accepted if, and only if, one stored grant covers its title, territory, medium and air date. A window counts its start day, but not its end day.
@@ -21,13 +27,14 @@
 - A grant's end has to be after its start, and `exclusive` can't be left blank. The first such mistake refuses the whole contract with 400.
 - The grants of one term sheet can't collide with each other. A refusal lists each line that collides with a stored grant, or with an earlier line that isn't itself listed, so the sheet would be accepted without them. It names one collision for each, and leaves out `with_contract` if the other grant is in the same sheet.
 - The signed document may be any file that isn't empty. Each manager may store 100 GiB of them.
-- A refused contract's document is deleted at once. If the disk won't delete it, or an upload is cut short while it's being saved, the file can stay in data/blobs until the next start. No row or route leads to it.
+- A refused contract's document isn't saved, unless the contract that it collides with was stored during its upload. Then it's deleted at once. If the disk won't delete it, or an upload is cut short while it's being saved, the file can stay in data/blobs until the next start at which the store has a contract. No row or route leads to it.
 - Sending the same document and term sheet again returns the stored contract with 200.
-- A report's row that can't be read is rejected by itself, and is listed as it was sent. A blank line isn't a row. A bad header refuses the whole report with 400.
+- A report's row that can't be read is rejected by itself, and is listed as it was sent. A line that's empty or has only spaces isn't a row. A bad header refuses the whole report with 400.
 - Identical rows in a report are separate airings. Rows aren't compared with those of other reports.
 - If a broadcaster sends the very same file again, and any of its rows were accepted, it gets the first report with 200 and nothing is counted twice.
-- A row is judged once, against the grants that are stored when it arrives. After a late contract, the broadcaster sends just the rejected rows again.
+- A row is judged once, against the grants that are stored when its report's turn comes. After a late contract, the broadcaster sends just the rejected rows again.
+- The downloads put a ' before a name that a spreadsheet would run or change, such as 9-1-1. It has to be taken off before that row is sent again.
 - If several grants cover a row, it's recorded under the one that was stored first.
-- A script is told how many of its rows were accepted, but not which or why. A report of one row does tell it whether that airing is licensed.
-- A broadcaster may try to send 500 reports in 24 hours.
-- Making a key needs no password in the first ten minutes after logging in. A key keeps working after the manager who made it is disabled.
+- A broadcaster may try to send 500 reports in 24 hours. A restart begins the count again.
+- Four reports are judged at a time, and one for each broadcaster. A report that has waited five minutes for its turn gets 503.
+- Making a key needs no password in the first ten minutes after logging in.

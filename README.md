@@ -48,14 +48,14 @@ Callers send their token or key as a bearer token. A list takes `limit` (up to 2
 | `GET /managers` | manager | Lists the managers |
 | `POST /managers`, `DELETE /managers/:id` | admin | Adds one by `name` and `password`, or disables one |
 
-Term sheets and reports are CSV in UTF-8, with the columns shown above, in any order. Other columns are ignored. Dates are written as 2027-03-01, and a window includes its `start` but not its `end`.
+Term sheets and reports are CSV in UTF-8, with the columns shown above, in any order. Other columns are ignored, up to 200 in all. Dates are written as 2027-03-01, and a window includes its `start` but not its `end`.
 
-A contract's upload may take 50 MiB, of which the term sheet may take 5 MiB and have 5,000 grants. A report's may take 20 MiB and have 100,000 rows. The largest uploads take a few seconds, during which other writes may wait.
+A contract's upload may take 50 MiB, of which the term sheet may take 5 MiB and have 5,000 grants. A report's may take 20 MiB and have 100,000 rows. The largest uploads take a few seconds, during which other writes may wait. They take longer if one title has thousands of grants, since each row or new grant is compared with all of its title's. With 5,000, a report of 100,000 rows for that title can take 45 seconds. A contract whose write takes over 10 seconds gets 503 if other writes are waiting.
 
 ## What's proved, and what's tested
 The proofs take the store library's word for how its tables work. They're about calls that finish, and a change that panics saves nothing.
 
-**Proved of every route,** including any that's added later, for a store that starts empty. Each is also checked at every write.
+**Proved of every route,** including any that's added later, for a store that starts empty. The upgrade of names that an earlier build stored is outside the proofs. Each is also checked at every write.
 - No two stored grants share a title, a medium, a territory and a day if either is exclusive. So an airing under an exclusive grant is licensed by no other.
 - Each accepted row is recorded under a stored grant that covers it.
 - Each report has exactly as many stored rows, accepted and rejected, as its counts say, and no row is stored without its report.
@@ -72,7 +72,7 @@ The proofs take the store library's word for how its tables work. They're about 
 - Reading the CSV files into grants and rows, so that no row is skipped or read twice, and which spellings count as the same name.
 - That the routes accept valid uploads, pass the right files, hashes and broadcaster to the proved code, and word its answers truly. src/routes.tests sends generated uploads to the server, with unreadable rows, repeats and power losses. It compares the replies, the list of grants and the downloads with a plain model of the spec, down to each row's grant or reason.
 - That contract ids are in the order of storing, even after the clock goes back.
-- Which lines a refusal lists, deleting a refused contract's document, search and paging.
+- Which lines a refusal lists, that a refused contract's document doesn't stay on the disk, search and paging.
 - Who may use each route, that a key outlasts the manager who made it, and that revoking a key or disabling a manager stops an upload that's under way.
 - That no reply shows a script or a stranger another broadcaster's reports, or more about the grants than how many of the script's own rows they cover.
-- Surviving crashes, disk faults and simultaneous uploads. test/largest.sh sends the largest uploads to the built server.
+- Surviving crashes, disk faults and simultaneous uploads. test/largest.sh sends the largest uploads to the built server, and then 50 reports at once.
