@@ -11,6 +11,7 @@
 - **May a script learn what's licensed?** It's told how many of its rows were accepted, but not which or why. A report of one row does tell it whether that airing is licensed, to anyone. Leaving the counts out of the reply wouldn't hide that, unless a repeated file were also answered like a new one.
 - **Does a corrected report replace the first?** No. If a broadcaster mends one row and sends the whole file again, the other rows are counted twice. A report names no month, and can't be withdrawn.
 - **Should a refusal list every pair of lines that collide?** It leaves out a line whose only collision is with another listed line. If the manager mends that other line and doesn't remove it, the sheet may be refused again.
+- **Must a power loss leave no document behind?** If the power fails while a contract is being saved, its document can stay in data/blobs with no row, even if it would have lost a race to a rival. Removing it would take a job that deletes from the folder of signed contracts, where a mistake would cost more.
 - **Can a note hold a copy of a whole row?** Not on a line of its own. If two lines of a quoted row each have a cell for every column, with a date under `start` or `air_date`, the quotes are taken to be stray. A term sheet is then refused, and each of those lines of a report is read by itself. Following CSV strictly would let two stray quotes hide all the rows between them.
 
 ## Rules that must always hold
@@ -27,7 +28,7 @@
 - A grant's end has to be after its start, and `exclusive` can't be left blank. The first such mistake refuses the whole contract with 400.
 - The grants of one term sheet can't collide with each other. A refusal lists each line that collides with a stored grant, or with an earlier line that isn't itself listed, so the sheet would be accepted without them. It names one collision for each, and leaves out `with_contract` if the other grant is in the same sheet.
 - The signed document may be any file that isn't empty. Each manager may store 100 GiB of them.
-- A refused contract's document isn't saved, unless the contract that it collides with was stored during its upload. Then it's deleted at once. If the disk won't delete it, or an upload is cut short while it's being saved, the file can stay in data/blobs until the next start at which the store has a contract. No row or route leads to it.
+- A refused contract's document isn't saved, unless the contract that it collides with was stored during its upload. Then it's deleted at once. If the disk won't delete it, or an upload is cut short while it's being saved, the file can stay in data/blobs until the next start at which the store has a contract. After a power loss during an upload, it can stay for good. No row or route leads to it.
 - Sending the same document and term sheet again returns the stored contract with 200.
 - A report's row that can't be read is rejected by itself, and is listed as it was sent. A line that's empty or has only spaces isn't a row. A bad header refuses the whole report with 400.
 - Identical rows in a report are separate airings. Rows aren't compared with those of other reports.

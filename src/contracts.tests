@@ -1,5 +1,6 @@
 import codec
 import sha256
+import sim
 import tasks
 import server/scenarios {
   becomes_true, count_files_containing, count_writes_containing, kill, start, stored_rows, wait,
@@ -146,8 +147,11 @@ test "whatever fails, the document that loses a race doesn't stay on the disk" w
   set_time_limit(5m)
   with_server(() => {
     admin = log_in("admin")
-    replies =
-      simulate(() => tasks.map_index(2, n => send_contract(admin, "rival {n}", [exclusive])))
+    may_lose_power = each(false, true)
+    left_out: List<sim.FaultKind> = if may_lose_power { [] } else { [:power_loss] }
+    replies = simulate(except: left_out, () => {
+      tasks.map_index(2, n => send_contract(admin, "rival {n}", [exclusive]))
+    })
 
     // If an upload is cut short, or the disk won't delete its file, the next start clears that. The
     // library does so only once the store has a document.
@@ -160,6 +164,16 @@ test "whatever fails, the document that loses a race doesn't stay on the disk" w
     }
 
     expect stored <= 1
-    expect becomes_true(1m, () => count_files_containing("rival ") == stored)
+    for n, reply in replies {
+      if reply.end is :status(409) {
+        expect becomes_true(1m, () => count_files_containing("rival {n}") == 0)
+      }
+    }
+
+    // A power loss during an unanswered upload can keep its file, but lose the library's note
+    // that the file is unfinished. No start clears that one.
+    if not may_lose_power {
+      expect becomes_true(1m, () => count_files_containing("rival ") == stored)
+    }
   })
 }
