@@ -60,6 +60,28 @@ test "a control character in a title doesn't get a grant past an exclusive one" 
   })
 }
 
+test "a word processor's apostrophe doesn't get a grant past an exclusive one" with scenarios {
+  with_server(() => {
+    admin = log_in("admin")
+    statuses = ["Ocean's Eleven", "Ocean’s Eleven", "Oceans Eleven"].map(title => {
+      send_contract(admin, "signed", ["{title},FR,tv,2027-01-01,2028-01-01,yes"]).status()
+    })
+
+    expect statuses == [201, 409, 201]
+    found = admin.get("/grants?title={"ocean’s".percent_encode()}")
+    expect found.int_at("grants.size") == 1 and found.text_at("grants.0.title") == "Ocean's Eleven"
+  })
+}
+
+test "territories with a full-width semicolon between them collide" with scenarios {
+  with_server(() => {
+    admin = log_in("admin")
+    expect send_contract(admin, "first", [exclusive]).status() == 201
+    listed = "Night Train,IT；DE,tv,2027-01-01,2028-01-01,yes"
+    expect send_contract(admin, "second", [listed]).status() == 409
+  })
+}
+
 test "two stray quotes don't make several grants into one" with scenarios {
   with_server(() => {
     admin = log_in("admin")

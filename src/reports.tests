@@ -30,6 +30,22 @@ test "the rows between two stray quotes are counted and judged" with scenarios {
   })
 }
 
+test "a licensed airing is accepted under a look-alike spelling" with scenarios {
+  with_one_grant((admin, script) => {
+    granted = ["Alien - Covenant", "And Then...", "AKIRA", "Işık"]
+    terms = granted.map(title => "{title},Côte d'Ivoire,tv,2027-01-01,2028-01-01,yes")
+    expect send_contract(admin, "four films", [terms.join("\n")]).status() == 201
+
+    aired = ["Alien – Covenant", "And Then…", "ＡＫＩＲＡ", "IŞIK", "Isik"]
+    rows = aired.map(title => "{title},Côte d’Ivoire,tv,2027-03-01")
+    report = send_report(script, [rows.join("\n")])
+    expect counts_in(report) == (5, 4, 1)
+    expect admin.get("/reports/{report.text_at("id")}/rejected.csv").body
+      .lines()[1]
+      .starts_with("6,Isik,Côte d’Ivoire,tv,2027-03-01,unknown_title,")
+  })
+}
+
 test "a file that isn't a report is refused whole" with scenarios {
   with_one_grant((admin, script) => {
     refused = post_form(script, "/reports", [:file("report", "a.csv", "text/csv", covered)])
