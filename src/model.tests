@@ -81,5 +81,5 @@ pub fn Deal.row(self) -> Text {
 
 // Returns a line of a report, which spells each name differently from the term sheet.
 pub fn Aired.row(self) -> Text {
-  "FILM {@title},land {@territory},medium {@medium},2027-03-0{@day}"
+  "FİLM {@title},ｌａｎｄ {@territory},medıum {@medium},2027-03-0{@day}"
 }

@@ -44,6 +44,81 @@ test "in the whole of Unicode, what's drawn counts, and what isn't doesn't" {
   }
 }
 
+// Some plain text, and all of the characters that match it, as NOTES.md lists them.
+fn look_alikes() -> List<(Text, Text)> {
+  var listed: List<(Text, Text)> = [
+    ("'", "‘’‚‛ʼ′´`\u{ff40}"),
+    ("\"", "“”„\u{201f}\u{2033}"),
+    ("-", "\u{2010}\u{2011}\u{2012}\u{2013}\u{2014}\u{2015}\u{2212}"),
+    ("...", "…"),
+    ("i", "Iİı"),
+  ]
+
+  for code in 0xff01..=0xff5e {
+    full_width = "{Char.of(u32(code)) else panic("that's a character")}"
+    if full_width != "\u{ff40}" { listed.push((unicode.nfkc(full_width), full_width)) }
+  }
+
+  listed
+}
+
+const spellings: List<(Text, Text)> =
+  look_alikes().flat_map(((plain, others)) => others.chars.map(other => (plain, "{other}")))
+
+test "in the whole of Unicode, just the listed characters match plain ones" {
+  set_time_limit(2m)
+
+  // By Unicode's own rules, these three are spellings of listed characters.
+  unlisted: List<(Text, Text)> = [("'", "\u{1fef}"), ("'", "\u{1ffd}"), ("'n", "ŉ")]
+  plain_of = Map.of(spellings + unlisted, ((plain, other)) => (other, plain))
+  for code in 0..=0x10ffff {
+    character = Char.of(u32(code)) else continue
+    if unicode.category(character) is :unassigned | :private_use { continue }
+    if character.is_space() or key_of("a{character}b") == "ab" { continue }
+    plain = plain_of.get("{character}") else "{character}"
+    expect (code, key_of("a{character}b")) == (code, unicode.name_key("a{plain}b"))
+  }
+}
+
+// Unicode sorts a mark below a letter before the dot of an İ, and one above it after that dot.
+table Mark | text: Str {
+  acute    | "\u{301}"
+  cedilla  | "\u{327}"
+  dot_low  | "\u{323}"
+  slash    | "\u{338}"
+  joiner   | "\u{200d}"
+  space    | " "
+}
+
+data Letter { spelling: u8, marks: List<Mark> }
+
+// Returns the letters in their plain spellings, and in their look-alike ones.
+fn spelled(letters: [Letter]) -> (Text, Text) {
+  var plain = "", written = ""
+  for letter in letters {
+    (plain_letter, look_alike) = spellings[Int(letter.spelling) % spellings.size]
+    marks = letter.marks.map(mark => mark.text).join("")
+    plain.add("{plain_letter}{marks}")
+    written.add("{look_alike}{marks}")
+  }
+
+  (plain, written)
+}
+
+test "a name has its plain spelling's key, and keeps its accents" (letters: List<Letter>) {
+  (plain, written) = spelled(letters)
+  words = unicode.words(plain.replace("\u{200d}", "")).join(" ")
+  expect key_of(each(written, unicode.nfd(written), unicode.nfc(written)))
+    == unicode.name_key(words)
+}
+
+test "every i is one letter, under any two accents" {
+  marks = "{each(Mark.all).text}{each(Mark.all).text}"
+  expect key_of("{each("I", "İ", "I\u{307}", "İ\u{307}", "ı", "Ｉ")}{marks}z\u{307}")
+    == key_of("i{marks}ż")
+  expect key_of("i{marks}ż") != key_of("i{marks}z")
+}
+
 test "a name that version 1 stored gets the key that it would get today" {
   expect Name.upgrade(NameV1 { text: "Ni\u{2}ght", key: "ni\u{2}ght" }) == Name.read("Ni\u{2}ght")
   stored: Map<Text, Text> = Map.of_pairs([("f\u{2}r", "F\u{2}R"), ("de", "DE"), ("fr", "FR")])

@@ -66,16 +66,18 @@ test "any rows are read or refused" (rows: List<u8>) {
 }
 
 // These are the punctuation in NOTES.md, and all that Unicode says must end a line (UAX #14).
-table Separator | text: Str {
-  semicolon     | ";"
-  comma         | ","
-  line_feed     | "\n"
-  vertical_tab  | "\u{b}"
-  form_feed     | "\u{c}"
-  cr            | "\r"
-  next_line     | "\u{85}"
-  line          | "\u{2028}"
-  paragraph     | "\u{2029}"
+table Separator  | text: Str {
+  semicolon      | ";"
+  comma          | ","
+  wide_semicolon | "；"
+  wide_comma     | "，"
+  line_feed      | "\n"
+  vertical_tab   | "\u{b}"
+  form_feed      | "\u{c}"
+  cr             | "\r"
+  next_line      | "\u{85}"
+  line           | "\u{2028}"
+  paragraph      | "\u{2029}"
 }
 
 data Gap { first: Separator, more: List<Separator>, is_padded: Bool }
