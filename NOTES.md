@@ -6,7 +6,6 @@
 - **Is a new exclusive grant rejected by a stored one that isn't exclusive?** The summary mentions only stored exclusive grants, but the rule says "if either grant is exclusive". The rule is followed.
 - **Do territories or media contain one another?** The spec gives no list, so they are plain names. "Worldwide" doesn't contain "FR", and "UK" isn't "GB". The team has to agree on one set of names.
 - **Can a grant be corrected or ended early?** The spec has no way to, so a stored grant is final, even a mistaken exclusive one.
-- **Which spellings are one title?** Punctuation counts, so "Ocean's Eleven" and "Ocean’s Eleven" are two titles, and each can be licensed exclusively. So are Turkish "Işık" and "IŞIK", and a title in full-width letters and in plain ones. Matching them would also merge some names that really differ. A list of titles with ids would settle it.
 - **Should a key end when the manager who made it is disabled?** It doesn't, so that a broadcaster's script keeps working. But that manager saw the key, and can send reports with it, which can't be removed, until someone revokes it.
 - **May a script learn what's licensed?** It's told how many of its rows were accepted, but not which or why. A report of one row does tell it whether that airing is licensed, to anyone. Leaving the counts out of the reply wouldn't hide that, unless a repeated file were also answered like a new one.
 - **Does a corrected report replace the first?** No. If a broadcaster mends one row and sends the whole file again, the other rows are counted twice. A report names no month, and can't be withdrawn.
@@ -16,15 +15,22 @@
 
 ## Rules that must always hold
 1. A usage row is accepted if, and only if, one stored grant covers its title, territory, medium and air date. A window counts its start day, but not its end day.
-2. Two grants for the same title and medium never share both a territory and a day if either is exclusive.
+2. Two grants for the same title and medium never share both a territory and a day if either is exclusive. The one exception is two grants that an earlier build stored, under names that it told apart.
 3. A report's accepted and rejected rows together account for every row read, and each rejection has a reason.
 4. A rejected grant leaves no trace in the store.
 5. A stored grant keeps its signed contract, and nothing that was acknowledged is lost or changed.
 6. Only managers see or add grants, and only they see reports. A broadcaster's key only sends that broadcaster's reports, and only until it's revoked.
+7. Names that differ only in the ways listed below are the same name everywhere: in collisions, reports and searches, and in data that an earlier build stored.
 
 ## Other rules
-- Titles, territories and media match whatever their case, spacing or invisible characters. Accents and punctuation count. A name may take 1,000 bytes.
-- In a term sheet, semicolons, commas and line breaks all separate a cell's territories or media, so those names can't contain one. A cell may list 1,000.
+- Titles, territories and media match whatever their case, spacing or invisible characters. These match too, while other accents and punctuation count:
+  - ‘ ’ ‚ ‛ ʼ ′ ´ and \` match the plain apostrophe, and “ ” „ ‟ and ″ match the plain double quote.
+  - The dashes U+2010 to U+2015 and the minus U+2212 match the hyphen, and … matches three full stops.
+  - The full-width forms U+FF01 to U+FF5E match their plain ones.
+  - I, i, İ and ı are one letter, so a dot above an i never counts.
+- A name is shown as it was written, and may take 1,000 bytes as it was written.
+- In a term sheet, semicolons and commas, plain or full-width, and line breaks all separate a cell's territories or media, so those names can't contain one. A cell may list 1,000.
+- If an earlier build stored "IT；DE" as one territory or medium, its grant still shows that. It covers IT and DE, and still covers a row that says "IT；DE".
 - A grant's end has to be after its start, and `exclusive` can't be left blank. The first such mistake refuses the whole contract with 400.
 - The grants of one term sheet can't collide with each other. A refusal lists each line that collides with a stored grant, or with an earlier line that isn't itself listed, so the sheet would be accepted without them. It names one collision for each, and leaves out `with_contract` if the other grant is in the same sheet.
 - The signed document may be any file that isn't empty. Each manager may store 100 GiB of them.

@@ -28,6 +28,11 @@ Then give a broadcaster a key, send a report with it, and download the rejected 
     REPORT=$(curl -s $URL/reports --oauth2-bearer $KEY -F report=@usage.csv | jq -r .id)
     curl $URL/reports/$REPORT/rejected.csv --oauth2-bearer $MANAGER
 
+## Upgrading
+Names match whatever their case or spacing, and whichever look-alike quotes, dashes or letters they have. NOTES.md lists those. Data that an earlier build stored is matched that way from the first start. Back it up first, since an earlier build won't open it afterward.
+
+Earlier verdicts stand. Two stored grants that now collide, such as exclusive ones for "Ocean's Eleven" and "Ocean’s Eleven", both stay. Nothing points them out, but a search for either title finds both. Each still covers airings, and keeps out new grants.
+
 ## Routes
 Callers send their token or key as a bearer token. A list takes `limit` (up to 200), and `from`, which is the previous page's `next`.
 
@@ -71,6 +76,7 @@ The proofs take the store library's word for how its tables work. They're about 
 **Only tested:**
 - Reading the CSV files into grants and rows, so that no row is skipped or read twice, and which spellings count as the same name.
 - That the routes accept valid uploads, pass the right files, hashes and broadcaster to the proved code, and word its answers truly. src/routes.tests sends generated uploads to the server, with unreadable rows, repeats and power losses. It compares the replies, the list of grants and the downloads with a plain model of the spec, down to each row's grant or reason.
+- That an earlier build's data opens, reads back as it was, and is matched the new way. test/upgrade.sh starts the built server on such a store.
 - That contract ids are in the order of storing, even after the clock goes back.
 - Which lines a refusal lists, that a refused contract's document doesn't stay on the disk, search and paging.
 - Who may use each route, that a key outlasts the manager who made it, and that revoking a key or disabling a manager stops an upload that's under way.

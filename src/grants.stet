@@ -29,8 +29,8 @@ pub fn view(key: GrantKey, grant: Grant) -> GrantView {
     contract,
     line,
     title: grant.title.text,
-    territories: grant.territories.texts(),
-    media: grant.media.texts(),
+    territories: grant.territories.texts,
+    media: grant.media.texts,
     start: grant.window.start,
     end: grant.window.end,
     exclusive: grant.is_exclusive,

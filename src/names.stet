@@ -21,8 +21,10 @@ pub fn Name.read(written: Str) -> Name {
   Name { text, key }
 }
 
+pub fn key_of(written: Str) -> Text { merge_look_alikes(folded(written)) }
+
 // Ignores case, spacing, invisible characters and how an accent was typed.
-pub fn key_of(written: Str) -> Text {
+pub fn folded(written: Str) -> Text {
   var visible = ""
   for character in written.chars {
     if not is_invisible(character) { visible.push_char(character) }
@@ -36,40 +38,102 @@ fn is_invisible(character: Char) -> Bool {
     or (unicode.category(character) is :control and not character.is_space())
 }
 
-// A set of names, which keeps the first spelling of each.
-pub type Names { pub readonly text_by_key: Map<Text, Text> = Map() }
+// Takes a name that's been folded, and spells it with plain punctuation and letters.
+pub fn merge_look_alikes(name: Str) -> Text {
+  if name.is_ascii() and not name.has('`') { return name }
+
+  // An İ is folded to an i and a dot above, which may come after the letter's other accents.
+  var plain = "", is_on_i = false
+  for character in unicode.nfd(name).chars {
+    if is_on_i and character == '\u{307}' { continue }
+    match narrow(character) {
+      '\u{2018}'..='\u{201b}' | '\u{2bc}' | '\u{2032}' | '\u{b4}' | '`' => plain.push('\'')
+      '\u{201c}'..='\u{201f}' | '\u{2033}' => plain.push('"')
+      '\u{2010}'..='\u{2015}' | '\u{2212}' => plain.push('-')
+      '…' => plain.add("...")
+      'ı' => plain.push('i')
+      other => plain.push_char(other)
+    }
+
+    is_on_i = plain.ends_with("i") or (is_on_i and is_accent(character))
+  }
+
+  unicode.nfc(plain)
+}
+
+// The full-width forms are in the same order as ASCII.
+fn narrow(character: Char) -> Char {
+  code = Int(character)
+  if 0xff01 <= code <= 0xff5e { Char(u8(code - 0xfee0)) } else { character }
+}
+
+fn is_accent(character: Char) -> Bool {
+  unicode.category(character) is :nonspacing_mark | :spacing_mark
+}
+
+// A set of names. `texts` has the first spelling of each, and is only for showing.
+pub type Names { pub readonly texts: List<Text>, pub readonly keys: Set<Text> }
 pub Names is Equal
 
 pub fn Names.of(names: [Name]) -> Names {
-  var text_by_key = Map<Text, Text>()
+  var texts = List<Text>(), keys = Set<Text>()
   for name in names {
-    if not text_by_key.has(name.key) { text_by_key[name.key] = name.text }
+    if keys.has(name.key) { continue }
+    texts.push(name.text)
+    keys.add(name.key)
   }
 
-  Names { text_by_key }
+  Names { texts, keys }
 }
 
-pub fn Names.has(self, name: Name) -> Bool { @text_by_key.has(name.key) }
+pub fn Names.has(self, name: Name) -> Bool { @keys.has(name.key) }
 
 pub fn Names.overlaps(self, other: Names) -> Bool {
-  claim result == any key, _ in @text_by_key { other.text_by_key.has(key) }
+  claim result == any key in @keys { other.keys.has(key) }
 
-  @text_by_key.any((key, _) => other.text_by_key.has(key))
+  @keys.any(key => other.keys.has(key))
 }
 
-pub fn Names.texts(self) -> List<Text> { @text_by_key.values() }
-
 // Keys are stored, so a change to `key_of` needs a new version of these two, of `Usage` and of the
-// grants' keys. In version 1, a key kept its control characters.
+// grants' keys. In version 2, a key was only folded. In version 1, it kept its control characters.
 pub Name is store.Row {
-  version = 2
-  fn upgrade(take old: NameV1) -> Name { Name { text: old.text, key: key_of(old.key) } }
+  version = 3
+  fn upgrade(take old: NameV2) -> Name { Name { text: old.text, key: merge_look_alikes(old.key) } }
 }
 
 pub Names is store.Row {
+  version = 3
+
+  // Version 2 took "IT；DE" for one name. That now stands for IT and DE, and still for itself,
+  // since airings may have been accepted under it. What a grant shows doesn't change.
+  fn upgrade(take old: NamesV2) -> Names {
+    var keys = Set<Text>()
+    for key, text in old.text_by_key {
+      keys.add(merge_look_alikes(key))
+      for part in unicode.split_where(text, character => character is '；' | '，') {
+        part_key = key_of(part)
+        if not part_key.is_empty() { keys.add(part_key) }
+      }
+    }
+
+    Names { texts: old.text_by_key.values(), keys }
+  }
+}
+
+data NameV2 { text: Text, key: Text }
+data NamesV2 { text_by_key: Map<Text, Text> = Map() }
+
+pub NameV2 is store.Row {
   version = 2
-  fn upgrade(take old: NamesV1) -> Names {
-    Names.of(old.text_by_key.map((key, text) => Name { text, key: key_of(key) }))
+  fn upgrade(take old: NameV1) -> NameV2 { NameV2 { text: old.text, key: folded(old.key) } }
+}
+
+pub NamesV2 is store.Row {
+  version = 2
+  fn upgrade(take old: NamesV1) -> NamesV2 {
+    var text_by_key = Map<Text, Text>()
+    for key, text in old.text_by_key { _ = text_by_key.get_or_insert(folded(key), text) }
+    NamesV2 { text_by_key }
   }
 }
 

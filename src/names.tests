@@ -21,7 +21,7 @@ expect Name.read("a".repeat(1_001)) fails :too_long
 
 test "a set keeps the first spelling of each name" {
   names = Names.of([Name.read("FR"), Name.read("de"), Name.read("fr")])
-  expect names.texts() == ["FR", "de"]
+  expect names.texts == ["FR", "de"]
   expect names.has(Name.read("DE")) and not names.has(Name.read("GB"))
   expect names.overlaps(Names.of([Name.read("GB"), Name.read("Fr")]))
   expect not names.overlaps(Names.of([Name.read("GB")]))
@@ -120,10 +120,23 @@ test "every i is one letter, under any two accents" {
 }
 
 test "a name that version 1 stored gets the key that it would get today" {
-  expect Name.upgrade(NameV1 { text: "Ni\u{2}ght", key: "ni\u{2}ght" }) == Name.read("Ni\u{2}ght")
+  expect Name.upgrade(NameV2.upgrade(NameV1 { text: "Ni\u{2}ght’s", key: "ni\u{2}ght’s" }))
+    == Name.read("Ni\u{2}ght’s")
   stored: Map<Text, Text> = Map.of_pairs([("f\u{2}r", "F\u{2}R"), ("de", "DE"), ("fr", "FR")])
-  expect Names.upgrade(NamesV1 { text_by_key: stored })
+  expect Names.upgrade(NamesV2.upgrade(NamesV1 { text_by_key: stored }))
     == Names.of([Name.read("F\u{2}R"), Name.read("DE")])
+}
+
+test "a name that version 2 stored gets the key that it would get today" (letters: List<Letter>) {
+  (plain, text) = spelled(letters)
+  expect Name.upgrade(NameV2 { text, key: folded(text) }) == Name { text, key: key_of(plain) }
+}
+
+test "a list that version 2 stored is shown as it was, and has each name that it lists today" {
+  texts: List<Text> = ["IT；ＤＥ， ；fr", "d'Ivoire", "d’Ivoire", "A\u{37e}B"]
+  upgraded = Names.upgrade(NamesV2 { text_by_key: Map.of(texts, text => (folded(text), text)) })
+  expect upgraded.texts == texts
+  expect upgraded.keys.keys() == ["it;de, ;fr", "it", "de", "fr", "d'ivoire", "a;b"]
 }
 
 test "an upgrade leaves a sound key as it is" (written: Text) {

@@ -39,10 +39,13 @@ pub type Registry {
   pub readonly grants: Grants = store.Table(),
 }
 
-pub Registry is store.Tables { grants as store.key_version(2, by: upgrade_key) }
+pub Registry is store.Tables {
+  grants as store.key_version(2, by: to_key_v2).key_version(3, by: to_key_v3)
+}
 
-// Gives a key the same title that `Name.upgrade` gives its grant.
-fn upgrade_key(old: GrantKey) -> GrantKey? { (names.key_of(old.0), old.1, old.2) }
+// Each gives a key the same title that that version of `Name` gives its grant.
+fn to_key_v2(old: GrantKey) -> GrantKey? { (names.folded(old.0), old.1, old.2) }
+fn to_key_v3(old: GrantKey) -> GrantKey? { (names.merge_look_alikes(old.0), old.1, old.2) }
 
 pub fn Registry.new() -> Registry { Registry {} }
 

@@ -13,8 +13,8 @@ pub data Airing { title: Name, territory: Name, medium: Name, date: Date }
 // The spec's own words for a grant that covers an airing. Claims use this, and the code doesn't.
 pub spec fn licenses(grant: Grant, airing: Airing) -> Bool {
   grant.title.key == airing.title.key
-    and grant.territories.text_by_key.has(airing.territory.key)
-    and grant.media.text_by_key.has(airing.medium.key)
+    and grant.territories.keys.has(airing.territory.key)
+    and grant.media.keys.has(airing.medium.key)
     and grant.window.start <= airing.date
     and airing.date < grant.window.end
 }
@@ -56,8 +56,8 @@ pub proof fn a_collision_is_real(a: Grant, b: Grant) {
   claim if a.collides_with(b) {
     (a.is_exclusive or b.is_exclusive)
       and a.title.key == b.title.key
-      and any territory, _ in a.territories.text_by_key { b.territories.text_by_key.has(territory) }
-      and any medium, _ in a.media.text_by_key { b.media.text_by_key.has(medium) }
+      and any territory in a.territories.keys { b.territories.keys.has(territory) }
+      and any medium in a.media.keys { b.media.keys.has(medium) }
       and any day: Date { a.window.has(day) and b.window.has(day) }
   }
 }

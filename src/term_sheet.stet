@@ -119,7 +119,7 @@ fn read_names(cell: Str, column: Literal, line: Int) -> Names {
 
 // Any line break that was left in a name would count as a space, and make two names into one.
 fn is_list_separator(character: Char) -> Bool {
-  character is ';' | ',' | '\n'..='\r' | '\u{85}' | '\u{2028}' | '\u{2029}'
+  character is ';' | ',' | '；' | '，' | '\n'..='\r' | '\u{85}' | '\u{2028}' | '\u{2029}'
 }
 
 fn read_name(written: Str, column: Literal, line: Int) -> Name {

@@ -93,7 +93,7 @@ test "a cell gives just the names that it lists, however they're separated" (gap
   for i, gap in gaps { list.add("{gap.text()}{listed[i + 1]}") }
 
   terms = read("{header}A,\"{list}\",\"{list}\",2027-01-01,2027-07-01,no")
-  expect terms.map(term => (term.grant.territories.texts(), term.grant.media.texts()))
+  expect terms.map(term => (term.grant.territories.texts, term.grant.media.texts))
     == [(listed, listed)]
 }
 

@@ -15,12 +15,22 @@ pub table Gap          | words: Str {
 
 pub data Usage { airing: Airing, grant: GrantKey }
 
-// `grant` has to follow the grants' keys to their version 2.
+// `grant` has to follow the grants' keys through their versions.
 pub Usage is store.Row {
-  version = 2
-  fn upgrade(take old: UsageV1) -> Usage {
+  version = 3
+  fn upgrade(take old: UsageV2) -> Usage {
     (title, contract, line) = old.grant
-    Usage { airing: old.airing, grant: (names.key_of(title), contract, line) }
+    Usage { airing: old.airing, grant: (names.merge_look_alikes(title), contract, line) }
+  }
+}
+
+data UsageV2 { airing: Airing, grant: GrantKey }
+
+pub UsageV2 is store.Row {
+  version = 2
+  fn upgrade(take old: UsageV1) -> UsageV2 {
+    (title, contract, line) = old.grant
+    UsageV2 { airing: old.airing, grant: (names.folded(title), contract, line) }
   }
 }
 
@@ -36,8 +46,8 @@ pub data JudgedRow { line: Int, verdict: Verdict }
 // Whether a gap's words are true of one grant.
 spec fn lacks(grant: Grant, gap: Gap, airing: Airing) -> Bool {
   has_title = grant.title.key == airing.title.key
-  has_territory = grant.territories.text_by_key.has(airing.territory.key)
-  has_medium = grant.media.text_by_key.has(airing.medium.key)
+  has_territory = grant.territories.keys.has(airing.territory.key)
+  has_medium = grant.media.keys.has(airing.medium.key)
   match gap {
     :unknown_title => not has_title
     :unlicensed_territory => not (has_title and has_territory)
