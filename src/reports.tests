@@ -1,7 +1,8 @@
 import tasks
-import server/scenarios { Reply, kill, start }
+import server/scenarios { Reply, TestClient, kill, start }
 import ./scenes {
-  add_broadcaster, add_script, post_form, send_contract, send_report, with_one_grant,
+  add_broadcaster, add_script, post_form, send_contract, send_report, send_report_file,
+  with_one_grant,
 }
 
 const covered = "Night Train,FR,tv,2027-01-01"
@@ -68,6 +69,70 @@ test "rejected rows can be sent again once their grant is stored" with scenarios
     expect counts_in(send_report(script, [too_late])) == (1, 0, 1)
     _ = send_contract(admin, "renewal", ["Night Train,FR,tv,2027-07-01,2028-01-01,yes"])
     expect counts_in(send_report(script, [too_late])) == (1, 1, 0)
+  })
+}
+
+fn listed_ids(manager: TestClient, query: Str = "") -> List<Text> {
+  page = manager.get("/reports{query}")
+  List.filled_by(page.int_at("reports.size"), i => page.text_at("reports.{i}.id"))
+}
+
+test "a corrected report stands in place of the one that it replaces" with scenarios {
+  with_one_grant((admin, arte) => {
+    _ = send_contract(admin, "German", ["Night Train,DE,tv,2027-01-01,2028-01-01,yes"])
+    zdf_id = add_broadcaster(admin, "ZDF")
+    (zdf, of_zdf) = (add_script(admin, zdf_id).0, "?broadcaster={zdf_id}")
+    good_rows = "Night Train,DE,tv,2027-03-01\nNight Train,DE,tv,2027-03-02"
+    mistyped = [good_rows, "Nihgt Train,DE,tv,2027-03-03"]
+    mended = [good_rows, "Night Train,DE,tv,2027-03-03"]
+
+    first = send_report(zdf, mistyped)
+    a = first.text_at("id")
+    second = send_report(zdf, mended, replaces: a)
+    b = second.text_at("id")
+    expect counts_in(first) == (3, 2, 1) and counts_in(second) == (3, 3, 0)
+    expect listed_ids(admin, of_zdf) == [b]
+    expect second.status() == 201 and second.text_at("replaces") == a
+    replaced = admin.get("/reports/{a}")
+    expect replaced.text_at("replaced_by") == b and counts_in(replaced) == (3, 2, 1)
+    expect admin.get("/reports/{a}/rejected.csv").body.lines()[1].starts_with("4,Nihgt Train,")
+
+    // A report is replaced once, and a repeat stores nothing.
+    retry = send_report(zdf, mended, replaces: a)
+    expect retry.status() == 200 and retry.body == second.body
+    rival = send_report(zdf, [good_rows], replaces: a)
+    expect rival.status() == 409 and rival.text_at("error") == "already_replaced"
+    expect rival.text_at("replaced_by") == b
+    repeat = send_report(zdf, mistyped)
+    expect repeat.status() == 200 and repeat.body == replaced.body
+    expect listed_ids(admin, of_zdf) == [b]
+
+    // A refused upload replaces nothing.
+    foreign = send_report(arte, mended, replaces: b)
+    expect foreign.status() == 404
+    expect foreign.body == send_report(arte, mended, replaces: "nothing").body
+    no_dates = "title,territory,medium\nNight Train,DE,tv"
+    expect send_report_file(zdf, no_dates, replaces: b).status() == 400
+    expect admin.get("/reports").json_at("reports") == "[{second.body}]"
+    expect not second.body.contains("replaced_by")
+
+    // After a late contract, the very same file can replace its own report, and no other.
+    early = ["Night Train,DE,tv,2027-03-09", "Late,DE,tv,2027-03-09"]
+    third = send_report(zdf, early)
+    c = third.text_at("id")
+    expect counts_in(third) == (2, 1, 1)
+    _ = send_contract(admin, "late", ["Late,DE,tv,2027-01-01,2028-01-01,yes"])
+    twice = send_report(zdf, early, replaces: b)
+    expect twice.status() == 409 and twice.text_at("error") == "already_counted"
+    expect twice.text_at("report") == c
+    fourth = send_report(zdf, early, replaces: c)
+    expect fourth.status() == 201 and counts_in(fourth) == (2, 2, 0)
+    again = send_report(zdf, early)
+    expect again.status() == 200 and again.body == fourth.body
+
+    kill()
+    start([])
+    expect listed_ids(admin, of_zdf) == [fourth.text_at("id"), b]
   })
 }
 

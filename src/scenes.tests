@@ -38,9 +38,14 @@ pub fn add_script(manager: TestClient, broadcaster: Str) -> (TestClient, Text) {
   (as_user("script {key_id}").with_header("authorization", "Bearer {made.text_at("key")}"), key_id)
 }
 
-pub fn send_report(client: TestClient, rows: [Str]) -> Reply {
-  file = "title,territory,medium,air_date\n{rows.join("\n")}"
-  post_form(client, "/reports", [:file("report", "march.csv", "text/csv", file)])
+pub fn send_report(client: TestClient, rows: [Str], replaces: Str? = none) -> Reply {
+  send_report_file(client, "title,territory,medium,air_date\n{rows.join("\n")}", replaces)
+}
+
+pub fn send_report_file(client: TestClient, file: [u8], replaces: Str? = none) -> Reply {
+  var parts: List<multipart.Part> = [:file("report", "march.csv", "text/csv", file)]
+  if replaces is some(id) { parts.push(:field("replaces", id)) }
+  post_form(client, "/reports", parts)
 }
 
 // Gives `scene` a manager and a broadcaster's script, once Night Train is licensed for French TV in
