@@ -74,8 +74,8 @@ test "whatever fails, a contract is stored whole and once, or not at all" with s
   })
 }
 
-fn send_nth_report(script: TestClient, n: Int) -> Reply {
-  send_report(script, ["Night Train,FR,tv,2027-03-01", "Unknown {n},FR,tv,2027-03-01"])
+fn send_nth_report(script: TestClient, n: Int, replaces: Str? = none) -> Reply {
+  send_report(script, ["Night Train,FR,tv,2027-03-01", "Unknown {n},FR,tv,2027-03-01"], replaces)
 }
 
 test "whatever fails, a report is stored whole and once" with scenarios {
@@ -92,5 +92,26 @@ test "whatever fails, a report is stored whole and once" with scenarios {
     }
 
     expect admin.get("/reports").int_at("reports.size") == 2
+  })
+}
+
+test "whatever fails, just one of two corrections replaces a report" with scenarios {
+  set_time_limit(5m)
+  with_one_grant((admin, script) => {
+    first = send_nth_report(script, 2).text_at("id")
+    replies = simulate(() => tasks.map_index(2, n => send_nth_report(script, n, replaces: first)))
+
+    retries = List.filled_by(2, n => send_nth_report(script, n, replaces: first))
+    expect retries.count(retry => retry.status() == 409) == 1
+    winner = admin.get("/reports/{first}").text_at("replaced_by")
+    for n, retry in retries {
+      if replies[n].end is :status(201 | 409) { expect retry.body == replies[n].body }
+      if retry.status() == 409 {
+        expect retry.text_at("replaced_by") == winner
+      } else {
+        expect retry.text_at("id") == winner
+        expect admin.get("/reports").json_at("reports") == "[{retry.body}]"
+      }
+    }
   })
 }

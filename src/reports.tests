@@ -136,6 +136,20 @@ test "a corrected report stands in place of the one that it replaces" with scena
   })
 }
 
+test "a file that's sent at once in place of two reports, and of none, is counted once"
+    with scenarios {
+  with_one_grant((admin, script) => {
+    ids = [send_report(script, [too_late]).text_at("id"), send_report(script, []).text_at("id")]
+    replies = simulate(only: [], () => {
+      tasks.map_index(3, n => send_report(script, [covered], ids.get(n)))
+    })
+
+    statuses = replies.map(reply => reply.status())
+    expect statuses is [201, 409, 200] | [409, 201, 200] | [409, 409, 201]
+    expect listed_ids(admin).sum(id => admin.get("/reports/{id}").int_at("accepted")) == 1
+  })
+}
+
 test "a report is filed under its key's broadcaster, and the newest is listed first"
     with scenarios {
   with_one_grant((admin, arte_script) => {

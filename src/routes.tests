@@ -3,7 +3,9 @@ import csv
 import json
 import server/scenarios { Reply, TestClient, power_loss, start }
 import ./model { Aired, Deal, Outcome, Pick, Signed }
-import ./scenes { add_broadcaster, add_script, log_in, post_form, send_contract, with_server }
+import ./scenes {
+  add_broadcaster, add_script, log_in, send_contract, send_report_file, with_server,
+}
 
 // Each is a row that can't be read. A "?" is sent as a byte that isn't UTF-8.
 table Unreadable | text: Str                             | code: Str {
@@ -48,7 +50,20 @@ type Actions = List<Action> where it.size <= 12
 
 // What the server has acknowledged. `reply` is the body that it sent.
 data SentContract { id: Text, document: Pick, deals: List<Deal>, reply: Text }
-data SentReport { id: Text, by: Pick, lines: List<Line>, sheets: Sheets, reply: Text }
+
+data SentReport {
+  id: Text,
+  by: Pick,
+  lines: List<Line>,
+  sheets: Sheets,
+  reply: Text,
+  replaced_by: Text? = none,
+}
+
+fn SentReport.shown(self) -> Text {
+  later = @replaced_by else return @reply
+  "{@reply[..@reply.size - 1]},\"replaced_by\":\"{later}\"}"
+}
 
 // The cells of a report's two downloads, below their headings.
 data Sheets { accepted: List<List<Text>> = [], rejected: List<List<Text>> = [] }
@@ -123,21 +138,47 @@ fn check_grants(reply: Reply, expected: [Signed]) {
   expect shown == expected.map(it => (it.contract, it.line, it.deal.row()))
 }
 
-fn Office.send_report(edit self, by: Pick, lines: [Line]) {
-  file = report_file(lines)
-  reply = post_form(@scripts[by], "/reports", [:file("report", "march.csv", "text/csv", file)])
-  counted = @reports.filter(it => it.by == by and not it.sheets.accepted.is_empty())
-  if counted.first_where(it => it.lines == lines) is some(earlier) {
-    expect reply.status() == 200 and reply.body == earlier.reply
-    return
+fn Office.send_report(edit self, by: Pick, lines: [Line], replaces: Text? = none) {
+  reply = send_report_file(@scripts[by], report_file(lines), replaces)
+  counted = @reports.filter(it => {
+    it.by == by and it.lines == lines and not it.sheets.accepted.is_empty()
+  })
+
+  if replaces is some(id) {
+    at = @reports.find_where(it => it.id == id and it.by == by) else {
+      expect reply.status() == 404 and reply.body == @manager.get("/reports/nothing").body
+      return
+    }
+
+    if @reports.first_where(it => @reports[at].replaced_by == it.id) is some(later) {
+      if later.lines == lines { return check_repeat(reply, later) }
+      return check_conflict(reply, "already_replaced", "replaced_by", later.id)
+    }
+
+    if counted.first_where(it => it.replaced_by is none and it.id != id) is some(other) {
+      return check_conflict(reply, "already_counted", "report", other.id)
+    }
+
+    @reports[at].replaced_by = reply.text_at("id")
+  } else if counted.last() is some(newest) {
+    return check_repeat(reply, newest)
   }
 
   sheets = expected_sheets(lines, @grants)
   expect reply.status() == 201 and reply.text_at("broadcaster") == @broadcasters[by]
+  expect json.parse(reply.body).at("replaces").opt_text() == replaces
   expect reply.int_at("rows_read") == lines.count(line => line is not :blank)
   expect reply.int_at("accepted") == sheets.accepted.size
   expect reply.int_at("rejected") == sheets.rejected.size
   @reports.push(SentReport { id: reply.text_at("id"), by, lines, sheets, reply: reply.body })
+}
+
+fn check_repeat(reply: Reply, stored: SentReport) {
+  expect reply.status() == 200 and reply.body == stored.shown()
+}
+
+fn check_conflict(reply: Reply, code: Str, field: Str, id: Str) {
+  expect reply.status() == 409 and reply.text_at("error") == code and reply.text_at(field) == id
 }
 
 fn report_file(lines: [Line]) -> List<u8> {
@@ -181,13 +222,25 @@ fn Office.audit(self) {
     expect @manager.get("/contracts/{sent.id}/document").body == "document {sent.document}"
   }
 
-  newest_first = @reports.reversed().map(sent => sent.reply).join(",")
-  expect @manager.get("/reports").json_at("reports") == "[{newest_first}]"
+  listed = @reports.reversed().filter(sent => sent.replaced_by is none)
+  expect @manager.get("/reports").json_at("reports") == list_of(listed)
+  for by, id in @broadcasters {
+    expect @manager.get("/reports?broadcaster={id}").json_at("reports")
+      == list_of(listed.filter(sent => sent.by == by))
+  }
+
+  // Whatever the rules for replacing are, they mustn't let a file count twice.
+  counted = listed.filter(sent => not sent.sheets.accepted.is_empty())
+  expect counted.all(sent => counted.count(it => it.by == sent.by and it.lines == sent.lines) == 1)
+
   for sent in @reports {
+    expect @manager.get("/reports/{sent.id}").body == sent.shown()
     expect @cells_in("/reports/{sent.id}/accepted.csv") == sent.sheets.accepted
     expect @cells_in("/reports/{sent.id}/rejected.csv") == sent.sheets.rejected
   }
 }
+
+fn list_of(reports: [SentReport]) -> Text { "[{reports.map(sent => sent.reply).join(",")}]" }
 
 fn Office.cells_in(self, path: Str) -> List<List<Text>> {
   csv.rows(@manager.get(path).body, ',')[1..]
@@ -225,6 +278,65 @@ test "the server answers as the model does" (actions: Actions) with scenarios {
     }
 
     office.send_report(0, every_airing())
+    office.audit()
+  })
+}
+
+// There are few files, so that they meet. Film 1 is licensed only by the late contract.
+type Films = licensed | late | both | neither
+
+fn Films.lines(self) -> List<Line> {
+  titles: List<Pick> = match self {
+    :licensed => [0]
+    :late => [1]
+    :both => [0, 1]
+    :neither => []
+  }
+
+  titles.map(title => Line.aired(Aired { title, territory: 0, medium: 0, day: 1 }))
+    + [Line.unreadable(:short)]
+}
+
+fn exclusive_deal(title: Pick) -> Deal {
+  Deal { title, territories: :both, media: :both, start: 1, days: 1, is_exclusive: true }
+}
+
+// `back` counts from the newest report, whoever sent it, and names an unknown id past the oldest.
+type Back = Int where 0 <= it <= 3
+
+type Correction =
+  | send(by: Pick, films: Films)
+  | replace(by: Pick, films: Films, back: Back)
+  | replace_own(films: Films, back: Back)
+  | late_contract
+  | power_loss
+
+type Corrections = List<Correction> where it.size <= 24
+
+fn Office.correct(edit self, step: Correction) {
+  match step {
+    :send(by, films) => @send_report(by, films.lines())
+    :replace(by, films, back) => {
+      @send_report(by, films.lines(), @reports.reversed().get(back)?.id else "nothing")
+    }
+    :replace_own(films, back) => if @reports.reversed().get(back) is some(own) {
+      @send_report(own.by, films.lines(), own.id)
+    }
+    :late_contract => @send_contract(0, [exclusive_deal(1)])
+    :power_loss => {
+      power_loss()
+      start([])
+    }
+  }
+}
+
+test "reports are replaced as the model replaces them" (steps: Corrections) with scenarios {
+  set_time_limit(5m)
+  with_server(() => {
+    var office = Office.open()
+    office.send_contract(0, [exclusive_deal(0)])
+    for films in Films.all { office.send_report(0, films.lines()) }
+    for step in steps { office.correct(step) }
     office.audit()
   })
 }
