@@ -8,7 +8,6 @@
 - **Can a grant be corrected or ended early?** The spec has no way to, so a stored grant is final, even a mistaken exclusive one.
 - **Should a key end when the manager who made it is disabled?** It doesn't, so that a broadcaster's script keeps working. But that manager saw the key, and can send reports with it, which can't be removed, until someone revokes it.
 - **May a script learn what's licensed?** It's told how many of its rows were accepted, but not which or why. A report of one row does tell it whether that airing is licensed, to anyone. Leaving the counts out of the reply wouldn't hide that, unless a repeated file were also answered like a new one.
-- **Does a corrected report replace the first?** No. If a broadcaster mends one row and sends the whole file again, the other rows are counted twice. A report names no month, and can't be withdrawn.
 - **Should a refusal list every pair of lines that collide?** It leaves out a line whose only collision is with another listed line. If the manager mends that other line and doesn't remove it, the sheet may be refused again.
 - **Must a power loss leave no document behind?** If the power fails while a contract is being saved, its document can stay in data/blobs with no row, even if it would have lost a race to a rival. Removing it would take a job that deletes from the folder of signed contracts, where a mistake would cost more.
 - **Can a note hold a copy of a whole row?** Not on a line of its own. If two lines of a quoted row each have a cell for every column, with a date under `start` or `air_date`, the quotes are taken to be stray. A term sheet is then refused, and each of those lines of a report is read by itself. Following CSV strictly would let two stray quotes hide all the rows between them.
@@ -21,6 +20,8 @@
 5. A stored grant keeps its signed contract, and nothing that was acknowledged is lost or changed.
 6. Only managers see or add grants, and only they see reports. A broadcaster's key only sends that broadcaster's reports, and only until it's revoked.
 7. Names that differ only in the ways listed below are the same name everywhere: in collisions, reports and searches, and in data that an earlier build stored.
+8. A report is replaced at most once, only by its own broadcaster, and its rows and counts never change.
+9. One broadcaster's file never has accepted rows in two listed reports.
 
 ## Other rules
 - Titles, territories and media match whatever their case, spacing or invisible characters. These match too, while other accents and punctuation count:
@@ -38,8 +39,9 @@
 - Sending the same document and term sheet again returns the stored contract with 200.
 - A report's row that can't be read is rejected by itself, and is listed as it was sent. A line that's empty or has only spaces isn't a row. A bad header refuses the whole report with 400.
 - Identical rows in a report are separate airings. Rows aren't compared with those of other reports.
-- If a broadcaster sends the very same file again, and any of its rows were accepted, it gets the first report with 200 and nothing is counted twice.
-- A row is judged once, against the grants that are stored when its report's turn comes. After a late contract, the broadcaster sends just the rejected rows again.
+- A report's form and file are read before the report that `replaces` names is looked up, so a 400 comes before a 404 or a 409. `replaces` gets 400 if it's sent twice, or as a file.
+- `replaced_by` is the report that directly replaced this one, even if that has been replaced too. A report leaves out `replaces` and `replaced_by` where it has none.
+- A row is judged once, against the grants that are stored when its report's turn comes. After a late contract, the broadcaster sends the whole file again with `replaces`, or just the rejected rows without it.
 - The downloads put a ' before a name that a spreadsheet would run or change, such as 9-1-1. It has to be taken off before that row is sent again.
 - If several grants cover a row, it's recorded under the one that was stored first.
 - A broadcaster may try to send 500 reports in 24 hours. A restart begins the count again.

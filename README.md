@@ -28,6 +28,27 @@ Then give a broadcaster a key, send a report with it, and download the rejected 
     REPORT=$(curl -s $URL/reports --oauth2-bearer $KEY -F report=@usage.csv | jq -r .id)
     curl $URL/reports/$REPORT/rejected.csv --oauth2-bearer $MANAGER
 
+## Correcting a report
+Send the whole mended file, with the earlier report's id in the text field `replaces`:
+
+    printf '%s\n' title,territory,medium,air_date \
+      'Night Train,FR,tv,2027-06-30' 'Night Train,FR,tv,2027-06-01' >usage.csv
+    curl $URL/reports --oauth2-bearer $KEY -F report=@usage.csv -F replaces=$REPORT
+
+The file is judged whole against today's grants, even if it's the very same file, and its report shows `replaces`. The earlier report shows `replaced_by`, and is left out of `GET /reports`. By its id it keeps its counts and both downloads. A replacement can itself be replaced.
+
+The first of these that fits is the reply, and only a 201 stores or replaces anything.
+
+| If | The reply is |
+|-|-|
+| The id is blank, unknown or another broadcaster's | 404 |
+| That report was replaced by this very file | 200, with that replacement |
+| That report was replaced by another file | 409 `already_replaced`, with `replaced_by` |
+| This file has accepted rows in another of the broadcaster's listed reports | 409 `already_counted`, with that one's id as `report` |
+| Otherwise | 201, with the new report |
+
+Without `replaces`, a file that has had rows accepted from the same broadcaster stores nothing. It gets 200 with the newest report that accepted rows from it, replaced or not. **A changed file that's sent without `replaces` is a new report,** even if only one byte differs, so the rows that it repeats are counted twice.
+
 ## Upgrading
 Names match whatever their case or spacing, and whichever look-alike quotes, dashes or letters they have. NOTES.md lists those. Data that an earlier build stored is matched that way from the first start. Back it up first, since an earlier build won't open it afterward.
 
@@ -41,8 +62,8 @@ Callers send their token or key as a bearer token. A list takes `limit` (up to 2
 | `POST /contracts` | manager | Takes the files `contract` and `terms`. A 409 lists each `line` that's at fault, with the other grant's `with_contract` and `with_line` |
 | `GET /contracts/:id` | manager | Shows a contract and its grants. Add `/document` for the signed file |
 | `GET /grants?title=` | manager | Finds the grants whose title contains that text |
-| `POST /reports` | broadcaster's key | Takes the file `report`, and replies with `rows_read`, `accepted` and `rejected` |
-| `GET /reports`, `GET /reports/:id` | manager | Lists reports, newest first, or shows one. `?broadcaster=ID` narrows the list |
+| `POST /reports` | broadcaster's key | Takes the file `report` and an optional `replaces`, and replies with `rows_read`, `accepted` and `rejected` |
+| `GET /reports`, `GET /reports/:id` | manager | Lists the reports that aren't replaced, newest first, or shows any one. `?broadcaster=ID` narrows the list |
 | `GET /reports/:id/rejected.csv` | manager | The rejected rows, each with its line and its reason |
 | `GET /reports/:id/accepted.csv` | manager | The accepted rows, each with the grant that covers it |
 | `POST`, `GET /broadcasters` | manager | Adds one by `name`, or lists them |

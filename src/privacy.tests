@@ -11,8 +11,16 @@ const rows: List<Str> = ["Night Train,FR,tv,2027-03-01", "Night Train,DE,tv,2027
 
 // `two_worlds` doesn't make up forms with files, so the scenes have to reach these replies.
 fn draw_each_reply(script: TestClient) {
-  expect send_report(script, rows).int_at("accepted") == 1
+  first = send_report(script, rows)
+  expect first.int_at("accepted") == 1
   expect send_report(script, rows).status() == 200
+
+  (id, other) = (first.text_at("id"), send_report(script, []).text_at("id"))
+  expect send_report(script, rows, replaces: other).text_at("error") == "already_counted"
+  expect send_report(script, rows, replaces: id).status() == 201
+  expect send_report(script, rows, replaces: id).status() == 200
+  expect send_report(script, [], replaces: id).text_at("error") == "already_replaced"
+  expect send_report(script, rows, replaces: "nothing").status() == 404
   expect post_form(script, "/reports", [:field("a", "b")]).status() == 400
   expect post_form(script, "/reports", [:file("report", "a.csv", "text/csv", "a")]).status() == 400
 }

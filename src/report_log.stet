@@ -2,8 +2,15 @@
 import server/store
 import ./usage { JudgedRow, Rejection, Usage, Verdict }
 
-// Who sent a report's file, and when.
-pub data Delivery { broadcaster: Text, file_name: Text, sha256: Text, received_at: Moment }
+// Who sent a report's file, and when. `replaces` is the id of the report that it corrects. That
+// report's own record doesn't change, and it's listed only while no other names it here.
+pub data Delivery {
+  broadcaster: Text,
+  file_name: Text,
+  sha256: Text,
+  received_at: Moment,
+  replaces: Text? = none,
+}
 
 pub data Report { delivery: Delivery, rows_read: Size, accepted: Size, rejected: Size }
   where accepted + rejected == rows_read
@@ -11,15 +18,20 @@ pub data Report { delivery: Delivery, rows_read: Size, accepted: Size, rejected:
 // A report's id, and a line of its file.
 pub type RowKey = (Text, Int)
 
-pub data ReportIndexes { broadcaster: store.Index<Text>, counted_file: store.Index<(Text, Text)> }
+pub data ReportIndexes {
+  broadcaster: store.Index<Text>,
+  counted_file: store.Index<(Text, Text)>,
+  replaces: store.Index<Text>,
+}
 
 pub ReportIndexes is store.Indexes<Text, Report> {
   fn add_keys(edit self, _id: Text, report: Report) {
-    Delivery { broadcaster, sha256, .. } = report.delivery
+    Delivery { broadcaster, sha256, replaces, .. } = report.delivery
     @broadcaster.add(broadcaster)
+    if replaces is some(earlier) { @replaces.add_unique(earlier) }
 
     // A file whose rows were all rejected may be sent again, as when its grant was uploaded late.
-    if report.accepted > 0 { @counted_file.add_unique((broadcaster, sha256)) }
+    if report.accepted > 0 { @counted_file.add((broadcaster, sha256)) }
   }
 }
 
@@ -119,15 +131,61 @@ spec fn counts(report: Report, delivery: Delivery) -> Bool {
     and report.delivery.sha256 == delivery.sha256
 }
 
-// Returns the report, with its id, that has already counted usage from this broadcaster's file.
-pub fn ReportLog.find_counted(self, delivery: Delivery) -> (Text, Report)? {
+// Returns the newest report, with its id, that has counted usage from this broadcaster's file.
+fn ReportLog.find_counted(self, delivery: Delivery) -> (Text, Report)? {
   // The script is sent what's found, so that must never be another broadcaster's report.
   claim if result is some((id, report)) { @reports.row(id) == report and counts(report, delivery) }
-  claim if result is none {
-    every id: Text {
-      if @reports.row(id) is some(report) { not counts(report, delivery) }
+  claim every id: Text {
+    if @reports.row(id) is some(report) and counts(report, delivery) {
+      result is some((newest, _)) and id <= newest
     }
   }
 
-  @reports.find(it => it.counted_file, (delivery.broadcaster, delivery.sha256))
+  file = (delivery.broadcaster, delivery.sha256)
+  for row in @reports.all_with_key(it => it.counted_file, file).reversed() {
+    return (row.key(), row.value())
+  }
+
+  none
+}
+
+// Returns a listed report, other than `except`, that counts usage from this broadcaster's file.
+pub fn ReportLog.find_listed(self, delivery: Delivery, except: Str) -> Text? {
+  file = (delivery.broadcaster, delivery.sha256)
+  for row in @reports.all_with_key(it => it.counted_file, file) {
+    if row.key() != except and @find_replacement(row.key()) is none { return row.key() }
+  }
+
+  none
+}
+
+// Returns the report, with its id, that has replaced the report `id`.
+pub fn ReportLog.find_replacement(self, id: Str) -> (Text, Report)? {
+  @reports.find(it => it.replaces, id)
+}
+
+pub fn ReportLog.is_from(self, id: Str, broadcaster: Str) -> Bool {
+  @reports.get(id) is some(report) and report.delivery.broadcaster == broadcaster
+}
+
+// What becomes of a delivery. Only a new one is stored.
+pub type Admission =
+  | new
+  | repeat(id: Text, report: Report)
+  | no_such_report
+  | already_replaced(by: Text)
+  | already_counted(by: Text)
+
+pub fn ReportLog.admit(self, delivery: Delivery) -> Admission {
+  earlier = delivery.replaces else {
+    return if @find_counted(delivery) is some((id, report)) { :repeat(id, report) } else { :new }
+  }
+
+  if not @is_from(earlier, delivery.broadcaster) { return :no_such_report }
+  if @find_replacement(earlier) is some((id, later)) {
+    is_retry = later.delivery.sha256 == delivery.sha256
+    return if is_retry { :repeat(id, later) } else { :already_replaced(id) }
+  }
+
+  if @find_listed(delivery, except: earlier) is some(id) { :already_counted(id) } else { :new }
 }

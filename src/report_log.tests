@@ -1,8 +1,8 @@
 import ./samples { add_contract, airing, grant, rule_broken_by }
 import ./state { State }
 
-fn delivery(broadcaster: Str = "arte", sha256: Str = "1") -> Delivery {
-  Delivery { broadcaster, file_name: "march.csv", sha256, received_at: Moment.epoch() }
+fn delivery(broadcaster: Str = "arte", sha256: Str = "1", replaces: Str? = none) -> Delivery {
+  Delivery { broadcaster, file_name: "march.csv", sha256, received_at: Moment.epoch(), replaces }
 }
 
 fn covered() -> Usage { Usage { airing: airing(), grant: ("night train", "a", 2) } }
@@ -59,6 +59,29 @@ test "the store refuses a report without its rows, and rows without their report
     log.reports.put("s", report)
     log.usage.put(("s", 2), covered())
   }) == rule
+}
+
+fn rule_against_adding(sent: Delivery) -> Text? {
+  rule_against(log => { _ = log.add("s", sent, [accepted_row(covered())]) })
+}
+
+test "the store refuses a replacement for anything but the broadcaster's earlier report" {
+  rule = "a broadcaster replaces only its own reports"
+  expect rule_against_adding(delivery(sha256: "2", replaces: "r")) is none
+  expect rule_against_adding(delivery("nine", replaces: "r")) == rule
+  expect rule_against_adding(delivery(sha256: "2", replaces: each("", "s", "t"))) == rule
+}
+
+test "the store refuses a second replacement for a report" {
+  var log = ReportLog()
+  _ = log.add("r", delivery(), [])
+  replacement = log.add("s", delivery(replaces: "r"), [])
+  expect log.reports.has_conflict("t", replacement)
+}
+
+test "the store refuses to count a file in two listed reports" {
+  expect rule_against_adding(delivery()) == "a file counts in only one listed report"
+  expect rule_against_adding(each(delivery(replaces: "r"), delivery("nine"))) is none
 }
 
 test "the store keeps reports and their rows as they are" {

@@ -10,7 +10,7 @@ import server/verbs { Verbs }
 import ./broadcasters
 import ./paging { PageSize, usual_page_size }
 import ./report_file
-import ./report_log { Delivery, Report }
+import ./report_log { Delivery, Report, ReportLog }
 import ./state { database }
 import ./uploads { Upload }
 import ./usage
@@ -46,12 +46,25 @@ data ReportView is Json {
   rows_read: Int,
   accepted: Int,
   rejected: Int,
+  replaces: Text?,
+  replaced_by: Text?,
 }
 
-fn view(id: Str, report: Report) -> ReportView {
+fn view(log: ReportLog, id: Str, report: Report) -> ReportView {
   Report { delivery, rows_read, accepted, rejected } = report
-  Delivery { broadcaster, file_name, received_at, .. } = delivery
-  ReportView { id, broadcaster, file_name, received_at, rows_read, accepted, rejected }
+  Delivery { broadcaster, file_name, received_at, replaces, .. } = delivery
+  replaced_by = log.find_replacement(id).map(((later, _)) => later)
+  ReportView {
+    id,
+    broadcaster,
+    file_name,
+    received_at,
+    rows_read,
+    accepted,
+    rejected,
+    replaces,
+    replaced_by,
+  }
 }
 
 fn upload(script: SignedIn<Text>, request: Request, form: http.Later<multipart.Form>) -> Response {
@@ -63,7 +76,11 @@ fn upload(script: SignedIn<Text>, request: Request, form: http.Later<multipart.F
   // too.
   slots.run_when_free("reports", () => max_reports_at_once, 5m, max_per_tenant: 1, () => {
     sent = form.read()
-    judge_and_store(script, request, broadcaster, uploads.file_in(sent, "report"))
+
+    // If this were ignored, a correction would be stored as a report of its own.
+    error.check(sent.file("replaces") is none, "replaces must be a text field, and not a file")
+    replaces = sent.fields.get("replaces")
+    judge_and_store(script, request, broadcaster, uploads.file_in(sent, "report"), replaces)
   }) else fail error.unavailable("too many reports are waiting", code: "busy")
 }
 
@@ -72,6 +89,7 @@ fn judge_and_store(
   request: Request,
   broadcaster: Str,
   file: Upload,
+  replaces: Str?,
 ) -> Response {
   // The rows are judged before the change, so that other writers don't wait for that. The change
   // only has to look up each accepted row's own grant.
@@ -80,15 +98,37 @@ fn judge_and_store(
   })
 
   database.write(request, script, (state, tx) => {
-    delivery = Delivery { broadcaster, file_name: file.name, sha256, received_at: tx.now }
-    if state.log.find_counted(delivery) is some((earlier_id, earlier)) {
-      return http.json_of(200, view(earlier_id, earlier))
+    delivery = Delivery { broadcaster, file_name: file.name, sha256, received_at: tx.now, replaces }
+    match state.log.admit(delivery) {
+      :new => {
+        id = tx.new_id()
+        confirmed = usage.confirm(state.registry.grants, rows)
+        report = state.log.add(id, delivery, confirmed.value)
+        http.json_of(201, view(state.log, id, report))
+      }
+      :repeat(id, report) => http.json_of(200, view(state.log, id, report))
+      :no_such_report => fail error.not_found()
+      :already_replaced(id) => already_replaced(id)
+      :already_counted(id) => already_counted(id)
     }
-
-    id = tx.new_id()
-    confirmed = usage.confirm(state.registry.grants, rows)
-    http.json_of(201, view(id, state.log.add(id, delivery, confirmed.value)))
   })
+}
+
+data Conflict is Json {
+  error: Text,
+  message: Text,
+  replaced_by: Text? = none,
+  report: Text? = none,
+}
+
+fn already_replaced(by: Str) -> Response {
+  message = "nothing was stored, because that report has already been replaced"
+  http.json(409, json.encode(Conflict { error: "already_replaced", message, replaced_by: by }))
+}
+
+fn already_counted(by: Str) -> Response {
+  message = "nothing was stored, because another report already counts rows of this file"
+  http.json(409, json.encode(Conflict { error: "already_counted", message, report: by }))
 }
 
 data Wanted is http.Query { broadcaster: Text?, from: Text = "", limit: PageSize = usual_page_size }
@@ -100,17 +140,24 @@ fn list(_manager: SignedIn<Text>, request: Request, wanted: Wanted) -> ReportLis
     page = if wanted.broadcaster is some(broadcaster) {
       broadcasters.check_exists(state, broadcaster)
       theirs = state.log.reports.all_with_key(it => it.broadcaster, broadcaster)
-      theirs.reversed().page(wanted.from, wanted.limit, (id, report) => view(id, report))
+      theirs.reversed()
+        .page(wanted.from, wanted.limit, (id, report) => listed_view(state.log, id, report))
     } else {
       state.log.reports.all()
         .reversed()
-        .page(wanted.from, wanted.limit, (id, report) => view(id, report))
+        .page(wanted.from, wanted.limit, (id, report) => listed_view(state.log, id, report))
     }
 
     ReportList { reports: page.items, next: page.next }
   })
 }
 
+// A report that's been replaced is left out of lists.
+fn listed_view(log: ReportLog, id: Str, report: Report) -> ReportView? {
+  if log.find_replacement(id) is none { view(log, id, report) } else { none }
+}
+
 fn show(_manager: SignedIn<Text>, id: Str) -> ReportView {
-  view(id, error.found(database.state().log.reports.get(id)))
+  state = database.state()
+  view(state.log, id, error.found(state.log.reports.get(id)))
 }

@@ -1,3 +1,4 @@
+import multipart
 import tasks
 import server/scenarios { Reply, TestClient, kill, start }
 import ./scenes {
@@ -133,6 +134,42 @@ test "a corrected report stands in place of the one that it replaces" with scena
     kill()
     start([])
     expect listed_ids(admin, of_zdf) == [fourth.text_at("id"), b]
+  })
+}
+
+test "a correction is stored only if it names a report in one text field" with scenarios {
+  with_one_grant((admin, script) => {
+    id = send_report(script, [too_late]).text_at("id")
+    unknown = send_report(script, [covered], replaces: "nothing")
+    for other in ["", " ", "\u{0}", " {id}", id[..8], "a".repeat(100_000)] {
+      refused = send_report(script, [covered], replaces: other)
+      expect refused.status() == 404 and refused.body == unknown.body
+    }
+
+    file = multipart.Part.file("report", "a.csv", "", "title,territory,medium,air_date\n")
+    expect post_form(script, "/reports", [file, :file("replaces", "id", "", id)]).status() == 400
+    expect post_form(script, "/reports", [file, :field("replaces", id), :field("replaces", id)])
+        .status()
+      == 400
+    expect listed_ids(admin) == [id]
+    expect post_form(script, "/reports", [:field("replaces", id), file]).text_at("replaces") == id
+  })
+}
+
+test "a page of reports is filled with those that aren't replaced" with scenarios {
+  with_one_grant((admin, script) => {
+    gone = send_report(script, []).text_at("id")
+    oldest = send_report(script, [too_late])
+    var newest = send_report(script, [covered], replaces: gone).text_at("id")
+    for _ in 0..3 {
+      newest = send_report(script, [covered], replaces: newest).text_at("id")
+    }
+
+    query = each("?limit=1", "?limit=1&broadcaster={oldest.text_at("broadcaster")}")
+    first = admin.get("/reports{query}")
+    expect first.text_at("reports.0.id") == newest
+    expect admin.get("/reports{query}&from={first.text_at("next")}").body
+      == "\{\"reports\":[{oldest.body}]}"
   })
 }
 

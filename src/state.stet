@@ -64,6 +64,24 @@ pub State is saved_state.Stored {
     has_its_rows = rows_add_up(before.log, log)
     tx.guard_rule("a report is stored with all of its rows", has_its_rows)
 
+    // A unique index keeps a report from being replaced twice.
+    replaces_own = reports.all_changes(before.log.reports, (_, _, new) => {
+      earlier = new?.delivery.replaces else return true
+      new is some(report) and before.log.is_from(earlier, report.delivery.broadcaster)
+    })
+
+    kept_replaces_own = tx.keeps_rule("a broadcaster replaces only its own reports", replaces_own)
+    proved require kept_replaces_own
+
+    // A replaced report is never listed again, so only a new one can break this.
+    counts_once = reports.all_changes(before.log.reports, (id, _, new) => {
+      new is some(report)
+        and (report.accepted == 0 or log.find_listed(report.delivery, except: id) is none)
+    })
+
+    kept_counts_once = tx.keeps_rule("a file counts in only one listed report", counts_once)
+    proved require kept_counts_once
+
     // Like each `proved require` above, these are proved of every route, including any that's added
     // later. The proofs below show that a new store starts out this way.
     if not tx.skips_proof {

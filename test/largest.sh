@@ -67,6 +67,9 @@ in_time=$(field id)
 call 201 "$script" /reports -F report=@late.csv
 same "$(field rejected)" 100000
 late=$(field id)
+call 409 "$script" /reports -F report=@in_time.csv -F "replaces=$late"
+call 201 "$script" /reports -F report=@in_time.csv -F "replaces=$in_time"
+same "$(field accepted)" 100000
 
 # Long titles take the most room in the store.
 long_title=$(printf '%0188d' 7)

@@ -55,11 +55,25 @@ contract 409 IŞIK DE svod
 contract 409 IŞIK "Côte d‘Ivoire" tv
 contract 201 IŞIK FR tv
 
+# The old report's file is still a repeat.
+call 200 "$manager" /reports
+report=$(field id)
+call 201 "$manager" "/broadcasters/$(field broadcaster)/keys" -H 'Content-Type: application/json' -d '{"label":"b"}'
+script=$(field key)
+call 200 "$script" /reports -F "report=@$old/report.csv"
+cmp reply "$old/replies/reports+$report"
+
 kill -9 $server
 wait $server || true
 start
 check_old_replies
 contract 409 "Ocean's Eleven" DE tv
+
+# As its own replacement, that file is judged the new way.
+call 201 "$script" /reports -F "report=@$old/report.csv" -F "replaces=$report"
+same "$(field accepted)" 3
+call 200 "$manager" "/reports/$report/accepted.csv"
+cmp reply "$old/replies/reports+$report+accepted.csv"
 
 kill $server
 wait $server
