@@ -81,24 +81,28 @@ A contract's upload may take 50 MiB, of which the term sheet may take 5 MiB and 
 ## What's proved, and what's tested
 The proofs take the store library's word for how its tables work. They're about calls that finish, and a change that panics saves nothing.
 
-**Proved of every route,** including any that's added later, for a store that starts empty. The upgrade of names that an earlier build stored is outside the proofs. Each is also checked at every write.
+**Proved of every route,** including any that's added later, for a store that starts empty. The upgrade of names that an earlier build stored is outside the proofs, and can leave two grants that collide. Each rule is also checked of what every write adds, on any store.
 - No two stored grants share a title, a medium, a territory and a day if either is exclusive. So an airing under an exclusive grant is licensed by no other.
 - Each accepted row is recorded under a stored grant that covers it.
 - Each report has exactly as many stored rows, accepted and rejected, as its counts say, and no row is stored without its report.
 - Each grant has a stored contract.
+- A report is replaced at most once, and only by a report of the same broadcaster.
+- No two reports that are still unreplaced have accepted rows from one broadcaster's file. Files are told apart by their hashes.
 - No broadcaster, contract, grant, report or row is ever changed or removed.
 
 **Proved of the functions that the two upload routes call:**
 - Adding a contract either stores it with all of its grants, or changes no contract or grant. It keeps the earlier ones, adds no others, and is only refused for a real collision.
 - Each row that was read gets one verdict. A readable row is accepted exactly when a grant covers it, among those that were stored when it was judged. It goes under the first such grant, by contract id and then by line. If it's rejected, its reason is the first of title, territory, medium and date that no grant matches along with those before it.
 - Adding a report stores its record, and each of its rows under that verdict. It keeps the earlier reports and rows, adds no others, and its counts add up to the rows read.
-- A contract counts as a repeat exactly when a stored one has the same two hashes. A report does exactly when the same broadcaster has had rows accepted from a file with its hash.
+- A contract counts as a repeat exactly when a stored one has the same two hashes.
+- A report without `replaces` counts as a repeat exactly when the same broadcaster has had rows accepted from a file with its hash, and is answered with the one of those reports that has the highest id. One with `replaces` gets the outcome that the table above gives. On a store that started empty, neither is answered with another broadcaster's report.
 
 **Only tested:**
 - Reading the CSV files into grants and rows, so that no row is skipped or read twice, and which spellings count as the same name.
-- That the routes accept valid uploads, pass the right files, hashes and broadcaster to the proved code, and word its answers truly. src/routes.tests sends generated uploads to the server, with unreadable rows, repeats and power losses. It compares the replies, the list of grants and the downloads with a plain model of the spec, down to each row's grant or reason.
+- That the routes accept valid uploads, pass the right files, hashes, broadcaster and `replaces` to the proved code, and word its answers truly. src/routes.tests sends generated uploads to the server, with unreadable rows, repeats, corrections and power losses. It compares the replies, the list of grants and the downloads with a plain model of the spec, down to each row's grant or reason.
 - That an earlier build's data opens, reads back as it was, and is matched the new way. test/upgrade.sh starts the built server on such a store.
-- That contract ids are in the order of storing, even after the clock goes back.
+- That lists leave out just the replaced reports, and that a report shows the right `replaces` and `replaced_by`.
+- That the ids of contracts and reports are in the order of storing, even after the clock goes back.
 - Which lines a refusal lists, that a refused contract's document doesn't stay on the disk, search and paging.
 - Who may use each route, that a key outlasts the manager who made it, and that revoking a key or disabling a manager stops an upload that's under way.
 - That no reply shows a script or a stranger another broadcaster's reports, or more about the grants than how many of the script's own rows they cover.

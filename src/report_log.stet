@@ -131,6 +131,44 @@ spec fn counts(report: Report, delivery: Delivery) -> Bool {
     and report.delivery.sha256 == delivery.sha256
 }
 
+spec fn ReportLog.is_replacement(self, later: Text, earlier: Text) -> Bool {
+  @reports.row(later) is some(report) and report.delivery.replaces == earlier
+}
+
+spec fn ReportLog.is_listed(self, id: Text) -> Bool {
+  every later: Text { not @is_replacement(later, id) }
+}
+
+spec fn ReportLog.has_counted(self, id: Text, delivery: Delivery) -> Bool {
+  @reports.row(id) is some(report) and counts(report, delivery)
+}
+
+// Whether each replaced report has just one replacement, which its own broadcaster sent.
+pub spec fn ReportLog.replaces_once(self) -> Bool {
+  every id: Text {
+    if @reports.row(id) is some(report) and report.delivery.replaces is some(earlier) {
+      @reports.row(earlier)?.delivery.broadcaster == report.delivery.broadcaster
+        and every other: Text {
+          if @is_replacement(other, earlier) { other == id }
+        }
+    }
+  }
+}
+
+// Whether no broadcaster's file has accepted rows in two listed reports.
+pub spec fn ReportLog.counts_files_once(self) -> Bool {
+  every a: Text {
+    every b: Text {
+      if a != b
+          and @reports.row(a) is some(first)
+          and first.accepted > 0
+          and @has_counted(b, first.delivery) {
+        not @is_listed(a) or not @is_listed(b)
+      }
+    }
+  }
+}
+
 // Returns the newest report, with its id, that has counted usage from this broadcaster's file.
 fn ReportLog.find_counted(self, delivery: Delivery) -> (Text, Report)? {
   // The script is sent what's found, so that must never be another broadcaster's report.
@@ -151,6 +189,16 @@ fn ReportLog.find_counted(self, delivery: Delivery) -> (Text, Report)? {
 
 // Returns a listed report, other than `except`, that counts usage from this broadcaster's file.
 pub fn ReportLog.find_listed(self, delivery: Delivery, except: Str) -> Text? {
+  claim if result is some(id) {
+    id != except and @has_counted(id, delivery) and @is_listed(id)
+  }
+
+  claim if result is none {
+    every id: Text {
+      if id != except and @has_counted(id, delivery) { not @is_listed(id) }
+    }
+  }
+
   file = (delivery.broadcaster, delivery.sha256)
   for row in @reports.all_with_key(it => it.counted_file, file) {
     if row.key() != except and @find_replacement(row.key()) is none { return row.key() }
@@ -161,6 +209,12 @@ pub fn ReportLog.find_listed(self, delivery: Delivery, except: Str) -> Text? {
 
 // Returns the report, with its id, that has replaced the report `id`.
 pub fn ReportLog.find_replacement(self, id: Str) -> (Text, Report)? {
+  claim if result is some((later, report)) {
+    @reports.row(later) == report and @is_replacement(later, id)
+  }
+
+  claim if result is none { @is_listed(id) }
+
   @reports.find(it => it.replaces, id)
 }
 
@@ -176,7 +230,50 @@ pub type Admission =
   | already_replaced(by: Text)
   | already_counted(by: Text)
 
+// Whether `admission` is the reply that README.md gives to a file that's to replace `earlier`.
+spec fn ReportLog.suits_correction(
+  self,
+  admission: Admission,
+  delivery: Delivery,
+  earlier: Text,
+) -> Bool {
+  is_theirs = @reports.row(earlier)?.delivery.broadcaster == delivery.broadcaster
+  match admission {
+    :no_such_report => not is_theirs
+    :repeat(id, report) =>
+      is_theirs and @is_replacement(id, earlier) and report.delivery.sha256 == delivery.sha256
+    :already_replaced(id) => is_theirs
+      and @is_replacement(id, earlier)
+      and @reports.row(id)?.delivery.sha256 != delivery.sha256
+    :already_counted(id) => is_theirs
+      and @is_listed(earlier)
+      and id != earlier
+      and @has_counted(id, delivery)
+      and @is_listed(id)
+    :new => is_theirs and @is_listed(earlier) and every id: Text {
+      if id != earlier and @has_counted(id, delivery) { not @is_listed(id) }
+    }
+  }
+}
+
 pub fn ReportLog.admit(self, delivery: Delivery) -> Admission {
+  claim if result is :repeat(id, report) { @reports.row(id) == report }
+  claim if delivery.replaces is some(earlier) {
+    @suits_correction(result, delivery, earlier)
+  } else if result is :repeat(newest, _) {
+    @has_counted(newest, delivery) and every id: Text {
+      if @has_counted(id, delivery) { id <= newest }
+    }
+  } else {
+    result is :new and every id: Text { not @has_counted(id, delivery) }
+  }
+
+  // A script is never told of another broadcaster's report.
+  claim if @replaces_once()
+      and result is :repeat(id, _) | :already_replaced(id) | :already_counted(id) {
+    @reports.row(id)?.delivery.broadcaster == delivery.broadcaster
+  }
+
   earlier = delivery.replaces else {
     return if @find_counted(delivery) is some((id, report)) { :repeat(id, report) } else { :new }
   }

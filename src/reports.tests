@@ -1,6 +1,6 @@
 import multipart
 import tasks
-import server/scenarios { Reply, TestClient, kill, start }
+import server/scenarios { Reply, TestClient, kill, move_clock, start }
 import ./scenes {
   add_broadcaster, add_script, post_form, send_contract, send_report, send_report_file,
   with_one_grant,
@@ -134,6 +134,21 @@ test "a corrected report stands in place of the one that it replaces" with scena
     kill()
     start([])
     expect listed_ids(admin, of_zdf) == [fourth.text_at("id"), b]
+  })
+}
+
+test "a repeat gets the newest report of its file, even after the clock goes back" with scenarios {
+  with_one_grant((_, script) => {
+    first = send_report(script, [covered]).text_at("id")
+    kill()
+    move_clock(-1h)
+    start([])
+    second = send_report(script, [covered], replaces: first).text_at("id")
+    third = send_report(script, [too_late], replaces: second).text_at("id")
+
+    repeat = send_report(script, [covered])
+    expect repeat.status() == 200 and repeat.text_at("id") == second
+    expect repeat.text_at("replaced_by") == third
   })
 }
 

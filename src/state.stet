@@ -89,6 +89,8 @@ pub State is saved_state.Stored {
       proved require if before.has_only_licensed_usage() { after.has_only_licensed_usage() }
       proved require if before.log.adds_up() { log.adds_up() }
       proved require if before.log.adds_up() { has_its_rows }
+      proved require if before.log.replaces_once() { log.replaces_once() }
+      proved require if before.log.counts_files_once() { log.counts_files_once() }
     }
   }
 }
@@ -104,6 +106,10 @@ pub proof fn a_new_store_is_sound() { claim is_sound(State {}.registry.grants) }
 pub proof fn a_new_store_has_only_licensed_usage() { claim State {}.has_only_licensed_usage() }
 
 pub proof fn a_new_store_adds_up() { claim State {}.log.adds_up() }
+
+pub proof fn a_new_store_replaces_once() { claim State {}.log.replaces_once() }
+
+pub proof fn a_new_store_counts_files_once() { claim State {}.log.counts_files_once() }
 
 // In such a store, an airing that an exclusive grant licenses is licensed by no other.
 pub proof fn an_exclusive_grant_stands_alone(
