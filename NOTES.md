@@ -1,16 +1,7 @@
 # Notes
 
 ## Open questions about the spec
-- **Whose grant covers a row?** The spec's grants name no licensee, so any stored grant covers any broadcaster's row, even a grant that is exclusive to someone else.
-- **Does one bad grant reject its whole contract?** Here it does, since the signed document would be a trace of the rejected grant. The reply lists the grants at fault, so the manager can mend the term sheet and send it again.
-- **Is a new exclusive grant rejected by a stored one that isn't exclusive?** The summary mentions only stored exclusive grants, but the rule says "if either grant is exclusive". The rule is followed.
-- **Do territories or media contain one another?** The spec gives no list, so they are plain names. "Worldwide" doesn't contain "FR", and "UK" isn't "GB". The team has to agree on one set of names.
-- **Can a grant be corrected or ended early?** The spec has no way to, so a stored grant is final, even a mistaken exclusive one.
-- **Should a key end when the manager who made it is disabled?** It doesn't, so that a broadcaster's script keeps working. But that manager saw the key, and can send reports with it, which can't be removed, until someone revokes it.
-- **May a script learn what's licensed?** It's told how many of its rows were accepted, but not which or why. A report of one row does tell it whether that airing is licensed, to anyone. Leaving the counts out of the reply wouldn't hide that, unless a repeated file were also answered like a new one.
-- **Should a refusal list every pair of lines that collide?** It leaves out a line whose only collision is with another listed line. If the manager mends that other line and doesn't remove it, the sheet may be refused again.
-- **Must a power loss leave no document behind?** If the power fails while a contract is being saved, its document can stay in data/blobs with no row, even if it would have lost a race to a rival. Removing it would take a job that deletes from the folder of signed contracts, where a mistake would cost more.
-- **Can a note hold a copy of a whole row?** Not on a line of its own. If two lines of a quoted row each have a cell for every column, with a date under `start` or `air_date`, the quotes are taken to be stray. A term sheet is then refused, and each of those lines of a report is read by itself. Following CSV strictly would let two stray quotes hide all the rows between them.
+None.
 
 ## Rules that must always hold
 1. A usage row is accepted if, and only if, one stored grant covers its title, territory, medium and air date. A window counts its start day, but not its end day.
@@ -24,6 +15,9 @@
 9. One broadcaster's file never has accepted rows in two listed reports.
 
 ## Other rules
+- Grants name no licensee, so any stored grant covers any broadcaster's row, even an exclusive one.
+- A stored grant is final, even a mistaken exclusive one. It can't be corrected or ended early.
+- Territories and media are plain names, and none contains another. "Worldwide" doesn't contain "FR", and "UK" isn't "GB", so the team has to agree on one set of names.
 - Titles, territories and media match whatever their case, spacing or invisible characters. These match too, while other accents and punctuation count:
   - ‘ ’ ‚ ‛ ʼ ′ ´ and \` match the plain apostrophe, and “ ” „ ‟ and ″ match the plain double quote.
   - The dashes U+2010 to U+2015 and the minus U+2212 match the hyphen, and … matches three full stops.
@@ -33,11 +27,14 @@
 - In a term sheet, semicolons and commas, plain or full-width, and line breaks all separate a cell's territories or media, so those names can't contain one. A cell may list 1,000.
 - If an earlier build stored "IT；DE" as one territory or medium, its grant still shows that. It covers IT and DE, and still covers a row that says "IT；DE".
 - A grant's end has to be after its start, and `exclusive` can't be left blank. The first such mistake refuses the whole contract with 400.
-- The grants of one term sheet can't collide with each other. A refusal lists each line that collides with a stored grant, or with an earlier line that isn't itself listed, so the sheet would be accepted without them. It names one collision for each, and leaves out `with_contract` if the other grant is in the same sheet.
+- One grant that collides refuses its whole contract. A new exclusive grant collides with a stored one even if that isn't exclusive.
+- The grants of one term sheet can't collide with each other. A refusal lists each line that collides with a stored grant, or with an earlier line that isn't itself listed, so the sheet would be accepted without them. If a listed line is mended and not removed, the sheet may be refused again. It names one collision for each, and leaves out `with_contract` if the other grant is in the same sheet.
 - The signed document may be any file that isn't empty. Each manager may store 100 GiB of them.
 - A refused contract's document isn't saved, unless the contract that it collides with was stored during its upload. Then it's deleted at once. If the disk won't delete it, or an upload is cut short while it's being saved, the file can stay in data/blobs until the next start at which the store has a contract. After a power loss during an upload, it can stay for good. No row or route leads to it.
 - Sending the same document and term sheet again returns the stored contract with 200.
 - A report's row that can't be read is rejected by itself, and is listed as it was sent. A line that's empty or has only spaces isn't a row. A bad header refuses the whole report with 400.
+- A quoted cell can't hold a copy of a whole row on a line of its own. If two lines of a quoted row each have a cell for every column, with a date under `start` or `air_date`, the quotes are taken to be stray. A term sheet is then refused, and each of those lines of a report is read by itself.
+- A script is told how many of its rows were accepted, but not which or why. So a report of one row does tell it whether that airing is licensed, to anyone.
 - Identical rows in a report are separate airings. Rows aren't compared with those of other reports.
 - A report's form and file are read before the report that `replaces` names is looked up, so a 400 comes before a 404 or a 409. `replaces` gets 400 if it's sent twice, or as a file.
 - `replaced_by` is the report that directly replaced this one, even if that has been replaced too. A report leaves out `replaces` and `replaced_by` where it has none.
@@ -46,4 +43,5 @@
 - If several grants cover a row, it's recorded under the one that was stored first.
 - A broadcaster may try to send 500 reports in 24 hours. A restart begins the count again.
 - Four reports are judged at a time, and one for each broadcaster. A report that has waited five minutes for its turn gets 503.
+- A key outlasts the manager who made it. That manager saw it, and can send and replace its broadcaster's reports until someone revokes it.
 - Making a key needs no password in the first ten minutes after logging in.

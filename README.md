@@ -1,6 +1,6 @@
 # License Window Registry
 
-An HTTP service for a distributor's rights team. Managers upload signed contracts with their term sheets, and broadcasters' scripts upload usage reports. It rejects a grant that would share exclusive rights, and usage that no grant covers. NOTES.md has the open questions about the spec.
+An HTTP service for a distributor's rights team. Managers upload signed contracts with their term sheets, and broadcasters' scripts upload usage reports. It rejects a grant that would share exclusive rights, and usage that no grant covers. NOTES.md has its rules and limits.
 
 ## Running it
     stet build
