@@ -1,6 +1,5 @@
-#!/bin/sh
 # Wrote data.tar.gz and replies/, with PROGRAM as the last build that had version 2 of the names.
-# It's kept to say what they hold. Today's build would refuse the second contract.
+# It isn't a test, and is kept to say what they hold. Today's build would refuse the second contract.
 set -e
 out=$(cd "$(dirname "$0")" && pwd)
 cd "$(mktemp -d)"
