@@ -4,18 +4,22 @@
 None.
 
 ## Rules that must always hold
-1. A usage row is accepted if, and only if, one stored grant covers its title, territory, medium and air date. A window counts its start day, but not its end day.
+1. A usage row is accepted if, and only if, one stored grant covers its title, territory, medium and air date, and that grant's contract is open or the broadcaster's own. The licensees that count are those when the report is stored, even if one changes during the upload. A window counts its start day, but not its end day.
 2. Two grants for the same title and medium never share both a territory and a day if either is exclusive. The one exception is two grants that an earlier build stored, under names that it told apart.
 3. A report's accepted and rejected rows together account for every row read, and each rejection has a reason.
 4. A rejected grant leaves no trace in the store.
 5. A stored grant keeps its signed contract, and nothing that was acknowledged is lost or changed.
-6. Only managers see or add grants, and only they see reports. A broadcaster's key only sends that broadcaster's reports, and only until it's revoked.
+6. Only managers see or add grants and name licensees, and only they see reports and breaches. A broadcaster's key only sends that broadcaster's reports, and only until it's revoked.
 7. Names that differ only in the ways listed below are the same name everywhere: in collisions, reports and searches, and in data that an earlier build stored.
 8. A report is replaced at most once, only by its own broadcaster, and its rows and counts never change.
 9. One broadcaster's file never has accepted rows in two listed reports.
+10. Other broadcasters' contracts make no difference to a report's counts or its rejection list.
+11. Naming a licensee changes no grant's terms, no stored report and no earlier naming. A licensee is a stored broadcaster, and can be corrected but never taken off.
 
 ## Other rules
-- Grants name no licensee, so any stored grant covers any broadcaster's row, even an exclusive one.
+- An open contract's grants cover any broadcaster's row, even if they're exclusive.
+- A licensee's id has to match exactly, with no spaces around it. An unknown licensee's 400 comes before an unknown contract's 404. A `PUT` whose `licensee` is null or left out gets a plain 400.
+- In a search, an empty `licensee` is the same as none being sent, and keeps every grant.
 - A stored grant is final, even a mistaken exclusive one. It can't be corrected or ended early.
 - Territories and media are plain names, and none contains another. "Worldwide" doesn't contain "FR", and "UK" isn't "GB", so the team has to agree on one set of names.
 - Titles, territories and media match whatever their case, spacing or invisible characters. These match too, while other accents and punctuation count:
@@ -34,13 +38,14 @@ None.
 - Sending the same document and term sheet again returns the stored contract with 200.
 - A report's row that can't be read is rejected by itself, and is listed as it was sent. A line that's empty or has only spaces isn't a row. A bad header refuses the whole report with 400.
 - A quoted cell can't hold a copy of a whole row on a line of its own. If two lines of a quoted row each have a cell for every column, with a date under `start` or `air_date`, the quotes are taken to be stray. A term sheet is then refused, and each of those lines of a report is read by itself.
-- A script is told how many of its rows were accepted, but not which or why. So a report of one row does tell it whether that airing is licensed, to anyone.
+- A script is told how many of its rows were accepted, but not which or why. So a report of one row does tell it whether it may air that, under its own contract or an open one.
 - Identical rows in a report are separate airings. Rows aren't compared with those of other reports.
 - A report's form and file are read before the report that `replaces` names is looked up, so a 400 comes before a 404 or a 409. `replaces` gets 400 if it's sent twice, or as a file.
 - `replaced_by` is the report that directly replaced this one, even if that has been replaced too. A report leaves out `replaces` and `replaced_by` where it has none.
-- A row is judged once, against the grants that are stored when its report's turn comes. After a late contract, the broadcaster sends the whole file again with `replaces`, or just the rejected rows without it.
+- A row's verdict goes by the grants and licensees at the moment that its report is stored, whatever its air date, and then stands. After a late contract or naming, the broadcaster sends the whole file again with `replaces`, or just the rejected rows without it.
 - The downloads put a ' before a name that a spreadsheet would run or change, such as 9-1-1. It has to be taken off before that row is sent again.
-- If several grants cover a row, it's recorded under the one that was stored first.
+- If several grants cover a row, it's recorded under the broadcaster's own before an open one, and then under the one that was stored first.
+- A breach is a readable row, accepted or rejected, that another broadcaster's exclusive grant covers at the time of the download. It's listed once, under the first such grant that was stored.
 - A broadcaster may try to send 500 reports in 24 hours. A restart begins the count again.
 - Four reports are judged at a time, and one for each broadcaster. A report that has waited five minutes for its turn gets 503.
 - A key outlasts the manager who made it. That manager saw it, and can send and replace its broadcaster's reports until someone revokes it.
