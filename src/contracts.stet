@@ -1,14 +1,15 @@
-// The routes for signed contracts and their term sheets.
+// The routes for signed contracts, their term sheets and their licensees.
 import error
 import json { Json }
 import multipart
 import streams
 import server/attachments
 import server/http { Request, Response, SignedIn }
+import server/saved_state { Tx }
 import server/verbs { Verbs }
 import ./grants { GrantView }
-import ./registry { Collision, Contract, Hashes, Registry, try_adding }
-import ./state { database }
+import ./registry { Collision, Contract, Hashes, Naming, Registry, try_adding }
+import ./state { State, database }
 import ./term_sheet
 import ./uploads
 
@@ -21,22 +22,41 @@ pub fn add_routes(edit router: http.Router<Text>) {
   // Each new grant is compared with all the others for its title, which can take seconds.
   large = http.Options { max_body: max_upload_bytes, time_limit: 10m, cpu: 30s, memory: 1 << 30 }
   router.with(large, group => group.write("POST /contracts", upload))
+  router.write("PUT /contracts/:id/licensee", set_licensee)
   router.read("GET /contracts/:id", show)
   router.stream("GET /contracts/:id/document", download)
 }
 
+data NamingView is Json { licensee: Text, named_by: Text, named_at: Moment }
+
+// `licensee` is left out while the contract is open.
 data ContractView is Json {
   id: Text,
   file_name: Text,
   uploaded_by: Text,
   uploaded_at: Moment,
+  licensee: Text?,
+  licensee_history: List<NamingView>,
   grants: List<GrantView>,
 }
 
 fn view(registry: Registry, id: Str) -> ContractView {
   Contract { file_name, uploaded_by, uploaded_at, .. } = error.found(registry.contracts.get(id))
-  listed = registry.grants_in(id).map(((key, grant)) => grants.view(key, grant.value))
-  ContractView { id, file_name, uploaded_by, uploaded_at, grants: listed }
+  licensee = registry.licensee_of(id)
+  licensee_history = registry.namings.all().under(id).values().map(naming => {
+    NamingView { licensee: naming.licensee, named_by: naming.named_by, named_at: naming.named_at }
+  })
+
+  listed = registry.grants_in(id).map(((key, grant)) => grants.view(key, grant.value, licensee))
+  ContractView {
+    id,
+    file_name,
+    uploaded_by,
+    uploaded_at,
+    licensee,
+    licensee_history,
+    grants: listed,
+  }
 }
 
 fn upload(manager: SignedIn<Text>, request: Request, form: multipart.Form) -> Response {
@@ -109,6 +129,27 @@ fn refusal(refused_id: Str, collisions: [Collision]) -> Response {
 
   message = "nothing was stored, because these grants would share exclusive rights"
   http.json(409, json.encode(Refusal { error: "collision", message, collisions: listed }))
+}
+
+data NewLicensee is Json { licensee: Text }
+
+fn set_licensee(manager: SignedIn<Text>, request: Request, id: Str, new: NewLicensee) -> Response {
+  database.write(request, manager, (state, tx) => {
+    name_licensee(edit state, tx, id, new.licensee)
+    http.json_of(200, view(state.registry, id))
+  })
+}
+
+fn name_licensee(edit state: State, tx: Tx, id: Str, licensee: Str) {
+  check_licensee(state, licensee)
+  if not state.registry.contracts.has(id) { fail error.not_found() }
+  state.registry.name_licensee(id, Naming { licensee, named_by: tx.user_id, named_at: tx.now })
+}
+
+fn check_licensee(state: State, licensee: Str) {
+  if not state.broadcasters.has(licensee) {
+    fail error.bad_request("the licensee must be a broadcaster's id", code: "unknown_licensee")
+  }
 }
 
 fn show(_manager: SignedIn<Text>, request: Request, id: Str) -> ContractView {

@@ -3,9 +3,12 @@ import sha256
 import sim
 import tasks
 import server/scenarios {
-  becomes_true, count_files_containing, count_writes_containing, kill, start, stored_rows, wait,
+  becomes_true, count_files_containing, count_writes_containing, kill, move_clock, start,
+  stored_rows, wait, Reply, TestClient,
 }
-import ./scenes { log_in, post_form, send_contract, with_server }
+import ./scenes {
+  add_broadcaster, add_manager, log_in, post_form, put_licensee, send_contract, with_server,
+}
 
 const exclusive = "Night Train,FR;DE,tv,2027-01-01,2027-07-01,yes"
 const overlapping = "night train,DE,tv;svod,2027-06-30,2028-01-01,no"
@@ -196,6 +199,89 @@ test "whatever fails, the document that loses a race doesn't stay on the disk" w
     // that the file is unfinished. No start clears that one.
     if not may_lose_power {
       expect becomes_true(1m, () => count_files_containing("rival ") == stored)
+    }
+  })
+}
+
+// Gives `scene` a manager, and the ids of Arte and ZDF.
+fn with_broadcasters(scene: fn(TestClient, Str, Str)) {
+  with_server(() => {
+    admin = log_in("admin")
+    scene(admin, add_broadcaster(admin, "Arte"), add_broadcaster(admin, "ZDF"))
+  })
+}
+
+fn history_in(contract: Reply) -> List<Text> {
+  List.filled_by(contract.int_at("licensee_history.size"), i => {
+    contract.text_at("licensee_history.{i}.licensee")
+  })
+}
+
+test "a licensee can be named and corrected, and each naming is kept" with scenarios {
+  with_broadcasters((admin, arte, zdf) => {
+    open = send_contract(admin, "signed", [exclusive, unrelated])
+    id = open.text_at("id")
+    expect history_in(open).is_empty() and not open.body.contains(`"licensee"`)
+
+    wait(1m)
+    first = put_licensee(admin, id, arte)
+    expect first.status() == 200 and first.text_at("licensee") == arte
+    expect first.text_at("licensee_history.0.named_by") == open.text_at("uploaded_by")
+    expect first.text_at("licensee_history.0.named_at").starts_with("2027-03-01T09:01:")
+
+    // The history is in the order of naming, even if the clock goes back.
+    ann = add_manager(admin, "ann")
+    kill()
+    move_clock(-1h)
+    start([])
+    second = put_licensee(log_in("ann"), id, zdf)
+    expect history_in(second) == [arte, zdf] and second.text_at("licensee") == zdf
+    expect second.json_at("licensee_history.0") == first.json_at("licensee_history.0")
+    expect second.text_at("licensee_history.1.named_by") == ann
+    expect second.json_at("grants")
+      == open.json_at("grants").replace("}", ",\"licensee\":\"{zdf}\"}")
+    expect admin.get("/grants?title=train").json_at("grants.0") == second.json_at("grants.0")
+
+    expect put_licensee(admin, id, zdf).body == second.body
+    expect history_in(put_licensee(admin, id, arte)) == [arte, zdf, arte]
+  })
+}
+
+test "only a broadcaster can be named, and a licensee can't be taken off" with scenarios {
+  with_broadcasters((admin, arte, zdf) => {
+    id = send_contract(admin, "signed", [exclusive]).text_at("id")
+    named = put_licensee(admin, id, arte)
+    for other in ["", " ", "none", "ZDF", " {zdf}", zdf[..8], id, "a".repeat(60_000)] {
+      refused = put_licensee(admin, id, other)
+      expect refused.status() == 400 and refused.text_at("error") == "unknown_licensee"
+    }
+
+    twice = "\{\"licensee\":\"{zdf}\",\"licensee\":\"{zdf}\"}"
+    for body in [`{}`, `{"licensee":null}`, twice] {
+      expect admin.put("/contracts/{id}/licensee", body).status() == 400
+    }
+
+    expect put_licensee(admin, "nothing", zdf).status() == 404
+    expect put_licensee(admin, "nothing", "nothing").status() == 400
+    expect admin.get("/contracts/{id}").body == named.body
+  })
+}
+
+test "whatever fails, namings that arrive together are each kept once" with scenarios {
+  set_time_limit(5m)
+  with_broadcasters((admin, arte, zdf) => {
+    id = send_contract(admin, "signed", [exclusive]).text_at("id")
+    sent = [arte, zdf, zdf]
+    replies = simulate(() => tasks.map_index(3, n => put_licensee(admin, id, sent[n])))
+
+    history = history_in(admin.get("/contracts/{id}"))
+    possible: List<List<Text>> = [[], [arte], [zdf], [arte, zdf], [zdf, arte], [zdf, arte, zdf]]
+    expect possible.has(history)
+    for n, reply in replies {
+      if reply.end is not :status(200) { continue }
+      by_then = history_in(reply)
+      expect reply.text_at("licensee") == sent[n] and by_then.last() == sent[n]
+      expect history.first_items(by_then.size) == by_then
     }
   })
 }

@@ -11,7 +11,7 @@ import ./state { database }
 
 pub fn add_routes(edit router: http.Router<Text>) { router.read("GET /grants", search) }
 
-// `line` is where the contract's term sheet gives the grant.
+// `line` is where the contract's term sheet gives the grant. An open contract's has no `licensee`.
 pub data GrantView is Json {
   contract: Text,
   line: Int,
@@ -21,9 +21,10 @@ pub data GrantView is Json {
   start: Date,
   end: Date,
   exclusive: Bool,
+  licensee: Text?,
 }
 
-pub fn view(key: GrantKey, grant: Grant) -> GrantView {
+pub fn view(key: GrantKey, grant: Grant, licensee: Text?) -> GrantView {
   (_, contract, line) = key
   GrantView {
     contract,
@@ -34,6 +35,7 @@ pub fn view(key: GrantKey, grant: Grant) -> GrantView {
     start: grant.window.start,
     end: grant.window.end,
     exclusive: grant.is_exclusive,
+    licensee,
   }
 }
 
@@ -45,7 +47,8 @@ fn search(_manager: SignedIn<Text>, request: Request, wanted: Search) -> Found {
   database.read(request, state => {
     part = names.key_of(wanted.title)
     page = state.registry.grants.all().page(wanted.from, wanted.limit, (key, grant) => {
-      if key.0.contains(part) { some(view(key, grant.value)) } else { none }
+      if not key.0.contains(part) { return none }
+      some(view(key, grant.value, state.registry.licensee_of(key.1)))
     })
 
     Found { grants: page.items, next: page.next }

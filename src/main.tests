@@ -5,8 +5,8 @@ import server/access_test { Customer }
 import server/request_search
 import server/scenarios { Reply, TestClient, anonymous, as_user, fill_in_path, served_routes }
 import ./scenes {
-  add_broadcaster, add_manager, add_script, log_in, send_contract, send_report, with_one_grant,
-  with_server,
+  add_broadcaster, add_manager, add_script, log_in, put_licensee, send_contract, send_report,
+  with_one_grant, with_server,
 }
 
 // This finds the routes by itself, including any that's added later.
@@ -35,8 +35,10 @@ fn set_up(name: Str) -> Customer {
   passwords =
     json.object().put("old_password", "{name} password").put("new_password", "{name} password")
   manager = as_user(name).with_login(log_in(name).post("/password", passwords.finish()))
-  (script, _) = add_script(manager, add_broadcaster(manager, name))
-  _ = send_contract(manager, name, ["{name},FR,tv,2027-01-01,2028-01-01,yes"])
+  broadcaster = add_broadcaster(manager, name)
+  (script, _) = add_script(manager, broadcaster)
+  contract = send_contract(manager, name, ["{name},FR,tv,2027-01-01,2028-01-01,yes"])
+  _ = put_licensee(manager, contract.text_at("id"), broadcaster)
   _ = send_report(script, ["{name},FR,tv,2027-03-01", "{name},DE,tv,2027-03-01"])
   Customer { people: [admin, manager, script] }
 }

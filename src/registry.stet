@@ -1,4 +1,4 @@
-// The stored contracts and their grants. Only this module can edit them.
+// The stored contracts, with their grants and licensees. Only this module can edit them.
 import server/attachments
 import server/store
 import ./names
@@ -15,6 +15,12 @@ pub data Contract {
 
 // A title's key, a contract's id, and a line of that contract's term sheet.
 pub type GrantKey = (Text, Text, Int)
+
+// A manager's word on which broadcaster bought a contract. The latest one stands.
+pub data Naming { licensee: Text, named_by: Text, named_at: Moment }
+
+// A contract's id, and a place in its history of namings, counting from 1.
+pub type NamingKey = (Text, Int)
 
 pub data ContractIndexes { files: store.Index<(Text, Text)> }
 
@@ -37,6 +43,7 @@ pub type Registry {
   pub readonly contracts: store.Table<Text, Contract, store.InMemory, ContractIndexes> =
     store.Table(),
   pub readonly grants: Grants = store.Table(),
+  pub readonly namings: store.Table<NamingKey, Naming> = store.Table(),
 }
 
 pub Registry is store.Tables {
@@ -113,6 +120,7 @@ spec fn is_real(collision: Collision, stored: Grants, id: Str, terms: [Term]) ->
 pub fn Registry.add(edit self, id: Str, take contract: Contract, terms: [Term]) -> List<Collision> {
   claim if result.is_empty() { has_all(@grants, id, terms) } else { identical(self, old self) }
   claim adds_only(@grants, old @grants, id, terms)
+  claim identical(@namings, old @namings)
   claim if result.is_empty() {
     (old @contracts).row(id) is none
       and identical(@contracts.row(id), some(old contract))
@@ -206,4 +214,26 @@ pub fn Registry.find_same_upload(self, sent: Hashes) -> Text? {
 // Returns a contract's grants, in the order of its term sheet.
 pub fn Registry.grants_in(self, contract_id: Str) -> List<(GrantKey, Frozen<Grant>)> {
   @grants.all_with_key(it => it.contract, contract_id).to_list().sorted_by(((key, _)) => key.2)
+}
+
+// Returns the id of the broadcaster that a contract belongs to now, or none while it's open.
+pub fn Registry.licensee_of(self, contract_id: Str) -> Text? {
+  @namings.get((contract_id, @namings.count_under(contract_id)))?.licensee
+}
+
+// Adds to a contract's history, unless it already has that licensee.
+pub fn Registry.name_licensee(edit self, contract_id: Str, take naming: Naming) {
+  claim @licensee_of(contract_id) == (old naming).licensee
+  claim every other: Text {
+    if other != contract_id { @licensee_of(other) == (old self).licensee_of(other) }
+  }
+
+  claim if (old self).licensee_of(contract_id) == (old naming).licensee {
+    identical(self, old self)
+  }
+
+  claim identical(@contracts, old @contracts) and identical(@grants, old @grants)
+
+  if @licensee_of(contract_id) == naming.licensee { return }
+  @namings.insert((contract_id, @namings.count_under(contract_id) + 1), naming)
 }

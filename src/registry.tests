@@ -1,5 +1,5 @@
-import ./samples { add_contract, contract, grant, rule_broken_by }
-import ./state { State }
+import ./samples { add_contract, contract, grant, naming, rule_broken_by }
+import ./state { Broadcaster, State }
 
 test "a contract is stored with its grants" {
   var registry = Registry()
@@ -34,10 +34,13 @@ test "the grants of one term sheet can't collide with each other" {
   expect registry.contracts.size() == 0 and registry.grants.size() == 0
 }
 
-// Returns the rule that refuses an edit of a registry that has one exclusive grant.
+// Returns the rule that refuses an edit of a registry that has one exclusive grant, which is
+// Arte's.
 fn rule_against(make_edit: fn(edit Registry)) -> Text? {
   var before = State {}
+  for id in ["arte", "zdf"] { before.broadcasters.insert(id, Broadcaster { name: id }) }
   _ = add_contract(edit before.registry, "a", [grant(is_exclusive: true)])
+  before.registry.name_licensee("a", naming("arte"))
   rule_broken_by(before, after => make_edit(edit after.registry))
 }
 
@@ -58,4 +61,18 @@ test "the store keeps contracts and grants as they are" {
   expect rule_against(it => it.contracts.remove("a")) == rule
   expect rule_against(it => it.grants.remove(("night train", "a", 2))) == rule
   expect rule_against(it => it.grants.put(("night train", "a", 2), Frozen.of(grant()))) == rule
+}
+
+test "the store keeps earlier namings as they are" {
+  rule = "what's stored is never changed or removed"
+  expect rule_against(it => it.namings.remove(("a", 1))) == rule
+  expect rule_against(it => it.namings.put(("a", 1), naming("zdf"))) == rule
+}
+
+test "the store refuses a naming that's out of place, or lacks its contract or broadcaster" {
+  rule = "a naming adds a stored broadcaster to a contract's history"
+  expect rule_against(it => it.name_licensee("a", naming("zdf"))) is none
+  expect rule_against(it => it.name_licensee("a", naming("nothing"))) == rule
+  expect rule_against(it => it.name_licensee("b", naming("zdf"))) == rule
+  expect rule_against(it => it.namings.put(("a", each(0, 3)), naming("zdf"))) == rule
 }

@@ -3,7 +3,7 @@ import time { Date }
 import server/attachments
 import server/saved_state
 import ./names { Name, Names }
-import ./registry { Collision, Contract, Registry }
+import ./registry { Collision, Contract, Naming, Registry }
 import ./rights { Airing, Grant, Window }
 import ./state { State }
 import ./term_sheet { Term }
@@ -51,6 +51,10 @@ pub fn contract(document: Str) -> Contract {
     uploaded_by: "ann",
     uploaded_at: Moment.epoch(),
   }
+}
+
+pub fn naming(licensee: Str) -> Naming {
+  Naming { licensee, named_by: "ann", named_at: Moment.epoch() }
 }
 
 // Adds a contract whose term sheet has these grants, from line 2 on.

@@ -26,6 +26,10 @@ pub fn send_contract(client: TestClient, document: Str, terms: [Str]) -> Reply {
   ])
 }
 
+pub fn put_licensee(client: TestClient, contract: Str, licensee: Str) -> Reply {
+  client.put("/contracts/{contract}/licensee", json.object().put("licensee", licensee).finish())
+}
+
 // Returns the new broadcaster's id.
 pub fn add_broadcaster(manager: TestClient, name: Str) -> Text {
   manager.post("/broadcasters", json.object().put("name", name).finish()).text_at("id")

@@ -28,13 +28,14 @@ pub State is saved_state.Stored {
   fn rules(before: State, after: State, edit tx: Tx) {
     // A new table won't compile until it's listed here.
     State { broadcasters, registry, log } = after
-    Registry { contracts, grants } = registry
+    Registry { contracts, grants, namings } = registry
     ReportLog { reports, usage, rejections } = log
 
     // The other rules look only at new rows, so they rest on this one.
     is_only_added_to = broadcasters.all_old_rows(before.broadcasters, _ => false)
       and contracts.all_old_rows(before.registry.contracts, _ => false)
       and grants.all_old_rows(before.registry.grants, _ => false)
+      and namings.all_old_rows(before.registry.namings, _ => false)
       and reports.all_old_rows(before.log.reports, _ => false)
       and usage.all_old_rows(before.log.usage, _ => false)
       and rejections.all_old_rows(before.log.rejections, _ => false)
@@ -45,6 +46,18 @@ pub State is saved_state.Stored {
     has_contract = grants.all_changes(before.registry.grants, (key, _, _) => contracts.has(key.1))
     kept_has_contract = tx.keeps_rule("a grant has its signed contract", has_contract)
     proved require kept_has_contract
+
+    // A naming in any other place wouldn't be the latest, and could leave its contract open again.
+    extends_history = namings.all_changes(before.registry.namings, ((id, place), _, new) => {
+      new is some(naming)
+        and broadcasters.has(naming.licensee)
+        and contracts.has(id)
+        and before.registry.namings.count_under(id) < place <= namings.count_under(id)
+    })
+
+    kept_extends_history =
+      tx.keeps_rule("a naming adds a stored broadcaster to a contract's history", extends_history)
+    proved require kept_extends_history
 
     no_collision = grants.all_changes(before.registry.grants, (key, _, new) => {
       new is some(grant)

@@ -28,10 +28,11 @@ contract() {
   call "$1" "$manager" /contracts -F "contract=@$0" -F terms=@terms.csv
 }
 
+# A contract now shows its history of licensees too, which is empty.
 check_old_replies() {
   for saved in "$old"/replies/*; do
     call 200 "$manager" "/$(basename "$saved" | tr + /)"
-    cmp reply "$saved"
+    sed 's/,"grants":/,"licensee_history":[]&/' "$saved" | cmp reply -
   done
 }
 
