@@ -61,6 +61,7 @@ fn view(registry: Registry, id: Str) -> ContractView {
 
 fn upload(manager: SignedIn<Text>, request: Request, form: multipart.Form) -> Response {
   (document, sheet) = (uploads.file_in(form, "contract"), uploads.file_in(form, "terms"))
+  licensee = uploads.text_in(form, "licensee")
   (terms, hashes) = request.compute(() => {
     (
       term_sheet.read(sheet.content),
@@ -68,23 +69,23 @@ fn upload(manager: SignedIn<Text>, request: Request, form: multipart.Form) -> Re
     )
   })
 
-  // A refused contract's document shouldn't reach the disk, so look for collisions before saving
-  // it. Grants are final, so one that's found stays true. A repeat would collide with itself.
-  known_collisions = database.read(request, state => {
-    is_repeat = state.registry.find_same_upload(hashes) is not none
-    if is_repeat {
-      []
-    } else {
-      try_adding(state.registry.grants, unsaved_id, terms).collisions
+  // A refused contract's document shouldn't reach the disk, so look for a reason to refuse it
+  // before saving it. A repeat would collide with itself.
+  known_refusal = database.read(request, state => {
+    if licensee is some(named) { check_licensee(state, named) }
+    if state.registry.find_same_upload(hashes) is some(earlier) {
+      return licensee_refusal(state.registry, earlier, licensee)
     }
+
+    collisions = try_adding(state.registry.grants, unsaved_id, terms).collisions
+    if collisions.is_empty() { none } else { some(refusal(unsaved_id, collisions)) }
   })
 
   // The write saves nothing, but checks that the manager hasn't been disabled since they began.
-  if not known_collisions.is_empty() {
-    return database.write(request, manager, (_, _) => refusal(unsaved_id, known_collisions))
-  }
+  if known_refusal is some(reply) { return database.write(request, manager, (_, _) => reply) }
 
-  // A rival contract may still be stored first. The library then deletes the document again.
+  // A rival contract or a naming may still be stored first. The library then deletes the document
+  // again.
   var sent: Size = 0
   attachments.create(
     manager,
@@ -103,12 +104,16 @@ fn upload(manager: SignedIn<Text>, request: Request, form: multipart.Form) -> Re
       }
 
       if state.registry.find_same_upload(hashes) is some(earlier) {
-        return http.json_of(200, view(state.registry, earlier))
+        return licensee_refusal(state.registry, earlier, licensee)
+          else http.json_of(200, view(state.registry, earlier))
       }
 
       id = tx.new_id()
       collisions = state.registry.add(id, contract, terms)
-      if collisions.is_empty() { return http.json_of(201, view(state.registry, id)) }
+      if collisions.is_empty() {
+        if licensee is some(named) { name_licensee(edit state, tx, id, named) }
+        return http.json_of(201, view(state.registry, id))
+      }
 
       tx.rollback()  // Otherwise the store would record that an id had been used.
       refusal(id, collisions)
@@ -129,6 +134,19 @@ fn refusal(refused_id: Str, collisions: [Collision]) -> Response {
 
   message = "nothing was stored, because these grants would share exclusive rights"
   http.json(409, json.encode(Refusal { error: "collision", message, collisions: listed }))
+}
+
+data LicenseeRefusal is Json { error: Text, message: Text, contract: Text }
+
+// Refuses a repeat of the stored contract `id` if it names any licensee but the present one.
+fn licensee_refusal(registry: Registry, id: Str, named: Str?) -> Response? {
+  if named is none or registry.licensee_of(id) == named { return none }
+  message = "nothing was changed, because these files are already stored without that licensee"
+  http.json(409, json.encode(LicenseeRefusal {
+    error: "different_licensee",
+    message,
+    contract: id,
+  }))
 }
 
 data NewLicensee is Json { licensee: Text }

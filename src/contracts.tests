@@ -1,4 +1,5 @@
 import codec
+import multipart
 import sha256
 import sim
 import tasks
@@ -283,5 +284,91 @@ test "whatever fails, namings that arrive together are each kept once" with scen
       expect reply.text_at("licensee") == sent[n] and by_then.last() == sent[n]
       expect history.first_items(by_then.size) == by_then
     }
+  })
+}
+
+test "a contract can be uploaded with its licensee, and collides as any other" with scenarios {
+  with_broadcasters((admin, arte, zdf) => {
+    stored = send_contract(admin, "signed", [exclusive], arte)
+    expect stored.status() == 201 and history_in(stored) == [arte]
+    expect stored.text_at("licensee") == arte and stored.text_at("grants.0.licensee") == arte
+    expect stored.text_at("licensee_history.0.named_by") == stored.text_at("uploaded_by")
+    expect stored.text_at("licensee_history.0.named_at") == stored.text_at("uploaded_at")
+
+    refused = send_contract(admin, "another", [overlapping], each(arte, zdf))
+    expect refused.status() == 409 and refused.text_at("error") == "collision"
+  })
+}
+
+test "an upload's licensee has to be one broadcaster's id, in a text field" with scenarios {
+  with_broadcasters((admin, arte, _) => {
+    _ = send_contract(admin, "signed", [exclusive], arte)
+    stored = admin.get("/grants").body
+
+    // Without their licensee, these would be a repeat, a collision and a new contract.
+    new = "a new document"
+    for (document, terms) in [("signed", exclusive), (new, exclusive), (new, unrelated)] {
+      for other in ["", " ", "\u{0}", "nothing", "{arte} ", "a".repeat(100_000)] {
+        refused = send_contract(admin, document, [terms], other)
+        expect refused.status() == 400 and refused.text_at("error") == "unknown_licensee"
+      }
+    }
+
+    sheet = "title,territories,media,start,end,exclusive\n{unrelated}"
+    files: List<multipart.Part> = [:file("contract", "a", "", new), :file("terms", "b", "", sheet)]
+    named = multipart.Part.field("licensee", arte)
+    expect post_form(admin, "/contracts", files + [named, named]).status() == 400
+    expect post_form(admin, "/contracts", files + [:file("licensee", "id", "", arte)]).status()
+      == 400
+    expect admin.get("/grants").body == stored and count_writes_containing(new) == 0
+    expect post_form(admin, "/contracts", [named] + files).text_at("licensee") == arte
+  })
+}
+
+test "the same files sent again can't change their contract's licensee" with scenarios {
+  with_broadcasters((admin, arte, zdf) => {
+    id = send_contract(admin, "the document", [exclusive]).text_at("id")
+    turns: List<(Str?, Str)> = [(none, arte), (arte, zdf), (zdf, arte)]
+    for (present, other) in turns {
+      if present is some(licensee) { _ = put_licensee(admin, id, licensee) }
+      (stored, writes) = (admin.get("/contracts/{id}"), count_writes_containing("the document"))
+
+      refused = send_contract(admin, "the document", [exclusive], other)
+      expect refused.status() == 409 and refused.text_at("error") == "different_licensee"
+      expect refused.text_at("contract") == id and count_writes_containing("the document") == writes
+      for named in [none, present] {
+        again = send_contract(admin, "the document", [exclusive], named)
+        expect again.status() == 200 and again.body == stored.body
+      }
+    }
+  })
+}
+
+test "when the same files arrive together for two licensees, only one is named" with scenarios {
+  with_broadcasters((admin, arte, zdf) => {
+    sent = [arte, zdf]
+    replies = simulate(only: [], () => {
+      tasks.map_index(2, n => send_contract(admin, "the document", [exclusive], sent[n]))
+    })
+
+    winner = replies.find_where(reply => reply.status() == 201) else panic("one is stored")
+    (id, loser) = (replies[winner].text_at("id"), replies[1 - winner])
+    expect loser.text_at("error") == "different_licensee" and loser.text_at("contract") == id
+
+    wait(1m)
+    expect history_in(admin.get("/contracts/{id}")) == [sent[winner]]
+    expect admin.get("/contracts/{id}/document").body == "the document"
+    expect count_files_containing("the document") == 1
+  })
+}
+
+test "whatever fails, a contract is never stored without the licensee that it was sent with"
+    with scenarios {
+  set_time_limit(5m)
+  with_broadcasters((admin, arte, _) => {
+    _ = simulate(() => send_contract(admin, "signed", [exclusive], arte))
+    expect admin.get("/grants").int_at("grants.size") == 0
+      or admin.get("/grants").text_at("grants.0.licensee") == arte
+    expect history_in(send_contract(admin, "signed", [exclusive], arte)) == [arte]
   })
 }

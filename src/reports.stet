@@ -76,10 +76,7 @@ fn upload(script: SignedIn<Text>, request: Request, form: http.Later<multipart.F
   // too.
   slots.run_when_free("reports", () => max_reports_at_once, 5m, max_per_tenant: 1, () => {
     sent = form.read()
-
-    // If this were ignored, a correction would be stored as a report of its own.
-    error.check(sent.file("replaces") is none, "replaces must be a text field, and not a file")
-    replaces = sent.fields.get("replaces")
+    replaces = uploads.text_in(sent, "replaces")
     judge_and_store(script, request, broadcaster, uploads.file_in(sent, "report"), replaces)
   }) else fail error.unavailable("too many reports are waiting", code: "busy")
 }

@@ -18,12 +18,20 @@ pub fn post_form(client: TestClient, path: Str, parts: [multipart.Part]) -> Repl
   client.with_header("content-type", form.content_type).call_with_bytes("POST", path, form.body)
 }
 
-pub fn send_contract(client: TestClient, document: Str, terms: [Str]) -> Reply {
+pub fn send_contract(
+  client: TestClient,
+  document: Str,
+  terms: [Str],
+  licensee: Str? = none,
+) -> Reply {
   sheet = "title,territories,media,start,end,exclusive\n{terms.join("\n")}"
-  post_form(client, "/contracts", [
+  var parts: List<multipart.Part> = [
     :file("contract", "signed.pdf", "application/pdf", document),
     :file("terms", "terms.csv", "text/csv", sheet),
-  ])
+  ]
+
+  if licensee is some(id) { parts.push(:field("licensee", id)) }
+  post_form(client, "/contracts", parts)
 }
 
 pub fn put_licensee(client: TestClient, contract: Str, licensee: Str) -> Reply {

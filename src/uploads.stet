@@ -18,4 +18,10 @@ pub fn file_in(form: multipart.Form, field: Literal) -> Upload {
   Upload { name, content: file.content }
 }
 
+// Fails with 400 if `field` is sent twice, or as a file, which would otherwise be ignored.
+pub fn text_in(form: multipart.Form, field: Literal) -> Str? {
+  error.check(form.file(field) is none, "{field} must be a text field, and not a file")
+  form.fields.get(field)
+}
+
 pub fn Upload.sha256(self) -> Text { codec.hex(sha256.sha256(@content)) }
