@@ -56,3 +56,22 @@ test "a script learns nothing of the grants but how many of its rows they cover"
     draw_each_reply(script)
   })
 }
+
+// The second row would be accepted if the rival's grant counted.
+test "a script can't tell that a rival has a contract" with scenarios {
+  set_time_limit(5m)
+  two_worlds.run(with_server, worlds => {
+    admin = log_in("admin")
+    (arte, zdf) = (add_broadcaster(admin, "Arte"), add_broadcaster(admin, "ZDF"))
+    script = add_script(admin, arte).0
+    _ = send_contract(admin, "own", ["{licensed},no"], arte)
+    rival_terms = ["Night Train,DE,tv,2027-01-01,2028-01-01,yes"]
+    _ = worlds.secretly(
+      owner: admin,
+      outsiders: [script, anonymous()],
+      () => send_contract(admin, "a rival's", rival_terms, zdf),
+    )
+
+    draw_each_reply(script)
+  })
+}

@@ -237,3 +237,48 @@ pub fn Registry.name_licensee(edit self, contract_id: Str, take naming: Naming) 
   if @licensee_of(contract_id) == naming.licensee { return }
   @namings.insert((contract_id, @namings.count_under(contract_id) + 1), naming)
 }
+
+// Whose a contract is, from one broadcaster's side.
+pub type Standing = own | open | rival
+
+pub fn Registry.standing(self, contract_id: Str, broadcaster: Str) -> Standing {
+  claim (result is :open) == (@licensee_of(contract_id) is none)
+  claim (result is :own) == (@licensee_of(contract_id) == broadcaster)
+
+  licensee = @licensee_of(contract_id) else return :open
+  if licensee == broadcaster { :own } else { :rival }
+}
+
+// A stored grant, with its key.
+pub data Filed { key: GrantKey, grant: Frozen<Grant> }
+
+pub spec fn Registry.has_filed(self, filed: Filed) -> Bool {
+  @grants.row(filed.key) is some(stored) and identical(stored.value, filed.grant.value)
+}
+
+// Returns a title's grants that have this standing with a broadcaster, in the order of storing.
+pub fn Registry.grants_for(self, title: Str, broadcaster: Str, standing: Standing) -> List<Filed> {
+  claim every filed in result {
+    @has_filed(filed) and filed.key.0 == title and @standing(filed.key.1, broadcaster) == standing
+  }
+
+  claim every key: GrantKey {
+    if @grants.row(key) is not none
+        and key.0 == title
+        and @standing(key.1, broadcaster) == standing {
+      any filed in result { filed.key == key }
+    }
+  }
+
+  claim every j in 0..result.size {
+    every i in 0..j { result[i].key < result[j].key }
+  }
+
+  var found = List<Filed>()
+  for row in @grants.all().under(title) {
+    key = row.key()
+    if @standing(key.1, broadcaster) == standing { found.push(Filed { key, grant: row.value() }) }
+  }
+
+  found
+}

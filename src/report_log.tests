@@ -1,5 +1,5 @@
-import ./samples { add_contract, airing, grant, rule_broken_by }
-import ./state { State }
+import ./samples { add_contract, airing, grant, naming, rule_broken_by }
+import ./state { Broadcaster, State }
 
 fn delivery(broadcaster: Str = "arte", sha256: Str = "1", replaces: Str? = none) -> Delivery {
   Delivery { broadcaster, file_name: "march.csv", sha256, received_at: Moment.epoch(), replaces }
@@ -48,6 +48,21 @@ test "the store refuses usage that its grant doesn't cover" {
   expect rule_against_accepting(covered()) is none
   expect rule_against_accepting(Usage { ..covered(), airing: airing(date: "2027-07-01") }) == rule
   expect rule_against_accepting(Usage { ..covered(), grant: ("night train", "a", 3) }) == rule
+}
+
+test "the store refuses usage under another broadcaster's contract, even one just named" {
+  var before = State {}
+  for id in ["arte", "zdf"] { before.broadcasters.insert(id, Broadcaster { name: id }) }
+  _ = add_contract(edit before.registry, "a", [grant()])
+  if each(false, true) { before.registry.name_licensee("a", naming("zdf")) }
+
+  broken = ["arte", "zdf"].map(sender => rule_broken_by(before, after => {
+    after.registry.name_licensee("a", naming("zdf"))
+    _ = after.log.add("r", delivery(sender), [accepted_row(covered())])
+  }))
+
+  expect broken[0] == "no row is accepted under another broadcaster's contract"
+    and broken[1] is none
 }
 
 test "the store refuses a report without its rows, and rows without their report" {

@@ -89,9 +89,10 @@ fn judge_and_store(
   replaces: Str?,
 ) -> Response {
   // The rows are judged before the change, so that other writers don't wait for that. The change
-  // only has to look up each accepted row's own grant.
-  (rows, sha256) = database.read(request, state => {
-    (Frozen.of(usage.judge(state.registry.grants, report_file.read(file.content))), file.sha256())
+  // usually only has to see that the grants for the report's titles are still the same.
+  (draft, sha256) = database.read(request, state => {
+    rows = report_file.read(file.content)
+    (Frozen.of(usage.judge(state.registry, broadcaster, rows)), file.sha256())
   })
 
   database.write(request, script, (state, tx) => {
@@ -99,7 +100,7 @@ fn judge_and_store(
     match state.log.admit(delivery) {
       :new => {
         id = tx.new_id()
-        confirmed = usage.confirm(state.registry.grants, rows)
+        confirmed = draft.confirm(state.registry, broadcaster)
         report = state.log.add(id, delivery, confirmed.value)
         http.json_of(201, view(state.log, id, report))
       }

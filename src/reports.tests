@@ -2,8 +2,8 @@ import multipart
 import tasks
 import server/scenarios { Reply, TestClient, kill, move_clock, start }
 import ./scenes {
-  add_broadcaster, add_script, post_form, send_contract, send_report, send_report_file,
-  with_one_grant,
+  add_broadcaster, add_script, post_form, put_licensee, send_contract, send_report,
+  send_report_file, with_one_grant,
 }
 
 const covered = "Night Train,FR,tv,2027-01-01"
@@ -259,6 +259,7 @@ test "a report that arrives with a contract is judged by all of its grants, or b
     with scenarios {
   with_one_grant((admin, script) => {
     terms = ["A,FR,tv,2027-01-01,2028-01-01,yes", "B,FR,tv,2027-01-01,2028-01-01,yes"]
+    licensee = each(none, some(admin.get("/broadcasters").text_at("broadcasters.0.id")))
 
     // The contract has its document to save first, so without a delay the report always wins.
     delay = Duration.from_ms(each(0..12))
@@ -269,17 +270,50 @@ test "a report that arrives with a contract is judged by all of its grants, or b
           _ = tasks.sleep(delay)
           send_report(script, ["A,FR,tv,2027-03-01", covered, "B,FR,tv,2027-03-01"])
         },
-        () => send_contract(admin, "late", terms),
+        () => send_contract(admin, "late", terms, licensee),
       ),
     )
 
     expect contract.status() == 201 and report.status() == 201
     accepted = admin.get("/reports/{report.text_at("id")}/accepted.csv").body
-    if accepted.contains(contract.text_at("id")) {
+    was_contract_first = contract.text_at("id") < report.text_at("id")
+    expect accepted.contains(contract.text_at("id")) == was_contract_first
+    if was_contract_first {
       expect counts_in(report) == (3, 3, 0)
     } else {
       expect counts_in(report) == (3, 1, 2)
     }
+  })
+}
+
+test "a report that arrives with a naming is judged by the licensee that it's stored under"
+    with scenarios {
+  with_one_grant((admin, _) => {
+    (nine, zdf) = (add_broadcaster(admin, "Channel 9"), add_broadcaster(admin, "ZDF"))
+    script = add_script(admin, nine).0
+    contract = admin.get("/grants").text_at("grants.0.contract")
+    (first, second) = each((nine, zdf), (zdf, nine))
+    _ = put_licensee(admin, contract, first)
+
+    (sending_time, delay) = each((0s, 0s), (10s, 5s))
+    (report, was_stored_first) = simulate(
+      only: [],
+      () => tasks.all(
+        () => send_report(script.with_slow_body(sending_time), [covered, too_late]),
+        () => {
+          _ = tasks.sleep(delay)
+          expect put_licensee(admin, contract, second).status() == 200
+          admin.get("/reports").int_at("reports.size") == 1
+        },
+      ),
+    )
+
+    rejected = admin.get("/reports/{report.text_at("id")}/rejected.csv").body.lines()[1..]
+    codes = rejected.map(row => "{row.split(',').list()[5]}")
+    is_judged_as_own = report.int_at("accepted") == 1
+    expect codes.join(" ")
+      == if is_judged_as_own { "outside_window" } else { "unknown_title unknown_title" }
+    if not was_stored_first { expect is_judged_as_own == (second == nine) }
   })
 }
 

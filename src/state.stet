@@ -74,6 +74,16 @@ pub State is saved_state.Stored {
     kept_is_covered = tx.keeps_rule("a stored grant covers all accepted usage", is_covered)
     proved require kept_is_covered
 
+    // A later naming doesn't break this, since earlier verdicts stand.
+    is_entitled = usage.all_changes(before.log.usage, ((id, _), _, new) => {
+      licensee = registry.licensee_of(new?.grant.1 else return false) else return true
+      log.is_from(id, licensee)
+    })
+
+    kept_is_entitled =
+      tx.keeps_rule("no row is accepted under another broadcaster's contract", is_entitled)
+    proved require kept_is_entitled
+
     has_its_rows = rows_add_up(before.log, log)
     tx.guard_rule("a report is stored with all of its rows", has_its_rows)
 

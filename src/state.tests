@@ -24,7 +24,8 @@ fn check_contract(edit state: State, edit stored: List<Signed>, id: Str, deals: 
 fn check_report(edit state: State, stored: [Signed], id: Str, rows: [Aired]) {
   file = "title,territory,medium,air_date\n" + rows.map(aired => "{aired.row()}\n").join("")
   delivery = Delivery { broadcaster: "a", file_name: "a", sha256: id, received_at: Moment.epoch() }
-  report = state.log.add(id, delivery, usage.judge(state.registry.grants, report_file.read(file)))
+  draft = usage.judge(state.registry, "a", report_file.read(file))
+  report = state.log.add(id, delivery, draft.rows.value)
 
   expect report.rows_read == rows.size
   for index, aired in rows {

@@ -1,11 +1,11 @@
 // Decides which rows of a report are accepted, and why each of the others is rejected.
 import server/store
 import ./names
-import ./registry { GrantKey, Grants, is_filed_by_title }
-import ./report_file { Flaw, Row }
+import ./registry { Filed, GrantKey, Grants, Registry, is_filed_by_title }
+import ./report_file { Flaw, Reading, Row }
 import ./rights { Airing, Grant, licenses }
 
-// The first thing, in this order, that none of the grants has.
+// The first thing, in this order, that none of the broadcaster's own or open grants has.
 pub table Gap          | words: Str {
   unknown_title        | "there is no grant for this title"
   unlicensed_territory | "no grant for this title covers this territory"
@@ -66,30 +66,49 @@ spec fn reaches(grant: Grant, gap: Gap, airing: Airing) -> Bool {
   }
 }
 
+// Whether the grant at `key` is in an open contract, or in one of the broadcaster's own.
+pub spec fn may_use(registry: Registry, broadcaster: Str, key: GrantKey) -> Bool {
+  registry.standing(key.1, broadcaster) is :own | :open
+}
+
+// The broadcaster's own grants come before the open ones. After that, the keys of one title's
+// grants are in the order of their contracts' ids, and then of their lines.
+spec fn is_no_later(a: GrantKey, b: GrantKey, registry: Registry, broadcaster: Str) -> Bool {
+  is_own = registry.standing(a.1, broadcaster) is :own
+  if is_own == (registry.standing(b.1, broadcaster) is :own) { a <= b } else { is_own }
+}
+
 // `outside_window` is true of any rejected airing, so a true reason may not be the right one.
-spec fn is_first_gap(gap: Gap, grants: Grants, airing: Airing) -> Bool {
+spec fn is_first_gap(gap: Gap, registry: Registry, broadcaster: Str, airing: Airing) -> Bool {
   gap is :unknown_title or any key: GrantKey {
-    grants.row(key) is some(grant) and reaches(grant.value, gap, airing)
+    registry.grants.row(key) is some(grant)
+      and may_use(registry, broadcaster, key)
+      and reaches(grant.value, gap, airing)
   }
 }
 
-// The keys of one title's grants are in the order of their contracts' ids, and then of their lines.
-spec fn is_first_to_license(used: Usage, grants: Grants) -> Bool {
+spec fn is_first_to_license(used: Usage, registry: Registry, broadcaster: Str) -> Bool {
   every key: GrantKey {
-    if grants.row(key) is some(grant) and licenses(grant.value, used.airing) { used.grant <= key }
+    if registry.grants.row(key) is some(grant)
+        and may_use(registry, broadcaster, key)
+        and licenses(grant.value, used.airing) {
+      is_no_later(used.grant, key, registry, broadcaster)
+    }
   }
 }
 
-// An airing is accepted under the first grant that licenses it. Otherwise no grant does, and the
-// reason that's given is the first that's true.
-spec fn is_fair(verdict: Verdict, grants: Grants, airing: Airing) -> Bool {
+// Of the grants that the broadcaster may use, an airing is accepted under the first that licenses
+// it. Otherwise none of them does, and the reason that's given is the first that's true of them.
+spec fn is_fair(verdict: Verdict, registry: Registry, broadcaster: Str, airing: Airing) -> Bool {
   match verdict {
-    :accepted(used) =>
-      used.airing == airing and is_licensed(used, grants) and is_first_to_license(used, grants)
+    :accepted(used) => used.airing == airing
+      and is_licensed(used, registry.grants)
+      and may_use(registry, broadcaster, used.grant)
+      and is_first_to_license(used, registry, broadcaster)
     :rejected(:unlicensed(rejected, gap)) => rejected == airing
-      and is_first_gap(gap, grants, airing)
+      and is_first_gap(gap, registry, broadcaster, airing)
       and every key: GrantKey {
-        if grants.row(key) is some(grant) {
+        if registry.grants.row(key) is some(grant) and may_use(registry, broadcaster, key) {
           not licenses(grant.value, airing) and lacks(grant.value, gap, airing)
         }
       }
@@ -101,78 +120,174 @@ pub spec fn is_licensed(used: Usage, grants: Grants) -> Bool {
   grants.row(used.grant) is some(grant) and licenses(grant.value, used.airing)
 }
 
-spec fn accepts_only_licensed(rows: [JudgedRow], grants: Grants) -> Bool {
-  every row in rows {
-    if row.verdict is :accepted(used) { is_licensed(used, grants) }
+// Two registries that differ only in other broadcasters' contracts give an airing the same verdict.
+pub proof fn rivals_make_no_difference(
+  a: Registry,
+  b: Registry,
+  broadcaster: Str,
+  airing: Airing,
+  in_a: Verdict,
+  in_b: Verdict,
+) {
+  require is_fair(in_a, a, broadcaster, airing) and is_fair(in_b, b, broadcaster, airing)
+  require is_kept_in(a, b, broadcaster) and is_kept_in(b, a, broadcaster)
+  claim in_a == in_b
+}
+
+// Whether each grant of `a` that the broadcaster may use is in `b` too, with the same standing.
+spec fn is_kept_in(a: Registry, b: Registry, broadcaster: Str) -> Bool {
+  every key: GrantKey {
+    if a.grants.row(key) is not none and may_use(a, broadcaster, key) {
+      identical(a.grants.row(key), b.grants.row(key))
+        and a.standing(key.1, broadcaster) == b.standing(key.1, broadcaster)
+    }
   }
 }
 
-spec fn is_verdict_on(judged: JudgedRow, grants: Grants, row: Row) -> Bool {
-  judged.line == row.line and match row.reading {
-    :airing(airing) => is_fair(judged.verdict, grants, airing)
-    :flawed(flaw, text) => judged.verdict == :rejected(:flawed(flaw, text))
+// Whether a verdict is about this reading. It says nothing of whether the verdict is right.
+spec fn is_about(verdict: Verdict, reading: Reading) -> Bool {
+  match reading {
+    :airing(airing) => verdict.airing() == airing
+    :flawed(flaw, text) => verdict == :rejected(:flawed(flaw, text))
   }
 }
 
-pub fn judge(grants: Grants, rows: [Row]) -> List<JudgedRow> {
-  claim result.size == rows.size
-  claim if is_filed_by_title(grants) {
-    every i in 0..rows.size { is_verdict_on(result[i], grants, rows[i]) }
+// Returns none for a row that couldn't be read.
+fn Verdict.airing(self) -> read Airing? {
+  match self {
+    :accepted(used) => used.airing
+    :rejected(:unlicensed(airing, _)) => airing
+    :rejected(:flawed(_, _)) => none
   }
-
-  rows.map(row => JudgedRow { line: row.line, verdict: judge_row(grants, row) })
 }
 
-// Brings rows that were judged earlier up to date with the grants that they'll be stored beside. An
-// accepted row is judged again if its grant no longer covers it. That can't happen while grants are
-// final, but a proof knows nothing of what was read before a change began.
-pub fn confirm(grants: Grants, take rows: Frozen<List<JudgedRow>>) -> Frozen<List<JudgedRow>> {
-  claim accepts_only_licensed(result.value, grants)
-  claim if accepts_only_licensed((old rows).value, grants) { identical(result, old rows) }
-  claim result.value.size == (old rows).value.size
+// Whether `grants` are just those of a title that the broadcaster may use, in their order.
+spec fn are_usable(grants: [Filed], registry: Registry, broadcaster: Str, title: Str) -> Bool {
+  are_all_usable = every filed in grants {
+    registry.has_filed(filed) and filed.key.0 == title and may_use(registry, broadcaster, filed.key)
+  }
 
-  if rows.value.all(row => lapsed_airing(grants, row) is none) { return rows }
-  Frozen.of(rows.value.map(row => {
-    airing = lapsed_airing(grants, row) else return row
+  has_each = every key: GrantKey {
+    if registry.grants.row(key) is not none
+        and key.0 == title
+        and may_use(registry, broadcaster, key) {
+      any filed in grants { filed.key == key }
+    }
+  }
+
+  are_in_order = every j in 0..grants.size {
+    every i in 0..j {
+      is_no_later(grants[i].key, grants[j].key, registry, broadcaster)
+    }
+  }
+
+  are_all_usable and has_each and are_in_order
+}
+
+// This is `is_fair` for a list of grants, whichever registry they came from.
+spec fn follows_from(verdict: Verdict, grants: [Filed]) -> Bool {
+  match verdict {
+    :accepted(used) => any i in 0..grants.size {
+      grants[i].key == used.grant
+        and licenses(grants[i].grant.value, used.airing)
+        and every j in 0..i { not licenses(grants[j].grant.value, used.airing) }
+    }
+    :rejected(:unlicensed(airing, gap)) => if every filed in grants {
+      filed.grant.title.key == airing.title.key
+    } {
+      (gap is :unknown_title or any filed in grants { reaches(filed.grant.value, gap, airing) })
+        and every filed in grants {
+          not licenses(filed.grant.value, airing) and lacks(filed.grant.value, gap, airing)
+        }
+    }
+    :rejected(:flawed(_, _)) => false
+  }
+}
+
+spec fn is_backed_by(verdict: Verdict, usable: Map<Text, List<Filed>>) -> Bool {
+  if verdict.airing() is some(airing) {
+    usable.get(airing.title.key) is some(grants) and follows_from(verdict, grants)
+  }
+}
+
+// A report's verdicts, and the grants that they were reached by, under the key of each row's title.
+pub type Draft { pub readonly rows: Frozen<List<JudgedRow>>, usable: Map<Text, List<Filed>> }
+  claim every row in @rows.value { is_backed_by(row.verdict, @usable) }
+
+pub fn judge(registry: Registry, broadcaster: Str, rows: [Row]) -> Draft {
+  claim result.rows.value.size == rows.size
+  claim every i in 0..rows.size {
+    judged = result.rows.value[i]
+    judged.line == rows[i].line and is_about(judged.verdict, rows[i].reading)
+  }
+
+  var usable = Map<Text, List<Filed>>(), judged = List<JudgedRow>()
+  for row in rows {
+    verdict = match row.reading {
+      :flawed(flaw, text) => Verdict.rejected(:flawed(flaw, text))
+      :airing(airing) => {
+        title = airing.title.key
+        grants = usable.get_or_insert_by(title, () => usable_grants(registry, broadcaster, title))
+        judge_airing(grants, airing)
+      }
+    }
+
+    judged.push(JudgedRow { line: row.line, verdict })
+  }
+
+  Draft { rows: Frozen.of(judged), usable }
+}
+
+// Returns the verdicts by the grants and licensees that they'll be stored beside. A row is judged
+// again only if a contract or a naming has since changed the grants that its title may use.
+pub fn Draft.confirm(self, registry: Registry, broadcaster: Str) -> Frozen<List<JudgedRow>> {
+  claim result.value.size == @rows.value.size
+  claim every i in 0..@rows.value.size {
+    (was, now) = (@rows.value[i], result.value[i])
+    now.line == was.line
+      and if was.verdict.airing() is some(airing) {
+        if is_filed_by_title(registry.grants) {
+          is_fair(now.verdict, registry, broadcaster, airing)
+        }
+      } else {
+        now.verdict == was.verdict
+      }
+  }
+
+  claim every row in result.value {
+    if row.verdict is :accepted(used) {
+      is_licensed(used, registry.grants) and may_use(registry, broadcaster, used.grant)
+    }
+  }
+
+  var changed = Map<Text, List<Filed>>()
+  for title, was in @usable {
+    now = usable_grants(registry, broadcaster, title)
+    if now != was { changed[title] = now }
+  }
+
+  if changed.is_empty() { return @rows }
+  Frozen.of(@rows.value.map(row => {
+    airing = row.verdict.airing() else return row
+    grants = changed.get(airing.title.key) else return row
     JudgedRow { line: row.line, verdict: judge_airing(grants, airing) }
   }))
 }
 
-// Returns a row's airing if it was accepted under a grant that doesn't cover it now.
-fn lapsed_airing(grants: Grants, row: JudgedRow) -> Airing? {
-  :accepted(used) = row.verdict else return none
-  if grants.get(used.grant) is some(grant) and grant.covers(used.airing) {
-    none
-  } else {
-    used.airing
-  }
+// Returns the grants of a title that a broadcaster may use, in the order that they're tried.
+fn usable_grants(registry: Registry, broadcaster: Str, title: Str) -> List<Filed> {
+  claim are_usable(result, registry, broadcaster, title)
+
+  registry.grants_for(title, broadcaster, :own) + registry.grants_for(title, broadcaster, :open)
 }
 
-fn judge_row(grants: Grants, row: Row) -> Verdict {
-  match row.reading {
-    :flawed(flaw, text) => :rejected(:flawed(flaw, text))
-    :airing(airing) => judge_airing(grants, airing)
-  }
-}
-
-fn judge_airing(grants: Grants, airing: Airing) -> Verdict {
-  claim if is_filed_by_title(grants) { is_fair(result, grants, airing) }
-  claim if result is :accepted(used) { is_licensed(used, grants) }
+fn judge_airing(grants: [Filed], airing: Airing) -> Verdict {
+  claim result.airing() == airing and follows_from(result, grants)
 
   var gap = Gap.unknown_title
-  for row in grants.all().under(airing.title.key) {
-    invariant if is_filed_by_title(grants) { is_first_gap(gap, grants, airing) }
-    invariant every key: GrantKey {
-      if key.0 == airing.title.key
-          and not _rest.rows_left().has(key)
-          and grants.row(key) is some(seen) {
-        not licenses(seen.value, airing) and lacks(seen.value, gap, airing)
-      }
-    }
-
-    grant = row.value()
-    if grant.covers(airing) { return :accepted(Usage { airing, grant: row.key() }) }
-    gap = narrower(gap, gap_in(grant.value, airing))
+  for filed in grants {
+    if filed.grant.covers(airing) { return :accepted(Usage { airing, grant: filed.key }) }
+    gap = narrower(gap, gap_in(filed.grant.value, airing))
   }
 
   :rejected(:unlicensed(airing, gap))
