@@ -5,8 +5,9 @@ import error
 import server/http { Request, Response, SignedIn }
 import server/sheets
 import server/verbs { Verbs }
+import ./breaches { Breach }
 import ./rights { Airing }
-import ./state { database }
+import ./state { State, database }
 import ./usage { Rejection }
 
 pub fn add_routes(edit router: http.Router<Text>) {
@@ -14,6 +15,10 @@ pub fn add_routes(edit router: http.Router<Text>) {
     group.read("GET /reports/:id/rejected.csv", download_rejected)
     group.read("GET /reports/:id/accepted.csv", download_accepted)
   })
+
+  // As in judging a report, each row may be compared with all of its title's grants.
+  large = http.Options { time_limit: 10m, cpu: 30s, memory: 1 << 30 }
+  router.with(large, group => group.read("GET /reports/:id/breaches.csv", download_breaches))
 }
 
 fn download_rejected(_manager: SignedIn<Text>, request: Request, id: Str) -> Response {
@@ -49,11 +54,38 @@ fn download_accepted(_manager: SignedIn<Text>, request: Request, id: Str) -> Res
   })
 }
 
-// Both sheets begin with the columns of `airing_cells`.
+fn download_breaches(_manager: SignedIn<Text>, request: Request, id: Str) -> Response {
+  database.read(request, state => {
+    report = error.found(state.log.reports.get(id))
+    var sheet = new_sheet(["verdict", "contract", "contract_line", "licensee", "licensee_name"])
+    for breach in breaches.find_all(state.registry, state.log, id, report.delivery.broadcaster) {
+      sheet.write_row(breach_cells(state, breach))
+    }
+
+    sheets.download("breaches-{id}.csv", sheet)
+  })
+}
+
+fn breach_cells(state: State, breach: Breach) -> List<Text> {
+  (_, contract, contract_line) = breach.grant
+  licensee = state.registry.licensee_of(contract) else panic("an open grant makes no breach")
+  holder = state.broadcasters.get(licensee) else panic("a licensee is a stored broadcaster")
+  verdict = if breach.was_accepted { "accepted" } else { "rejected" }
+  airing_cells(breach.line, breach.airing)
+    + [verdict, contract, "{contract_line}", licensee, holder.name]
+}
+
+// These hold names, which a spreadsheet mustn't take for numbers or dates.
+table format_of(heading: Str) -> csv.ColumnFormat {
+  "title" or "territory" or "medium" or "licensee_name" => :words
+  else => :general
+}
+
+// Every sheet begins with the columns of `airing_cells`.
 fn new_sheet(last_headings: [Text]) -> csv.Writer {
-  var sheet = csv.Writer.for_people(',', [:general, :words, :words, :words])
   var headings: List<Text> = ["line", "title", "territory", "medium", "air_date"]
   headings.extend(last_headings)
+  var sheet = csv.Writer.for_people(',', headings.map(heading => format_of(heading)))
   sheet.write_row(headings)
   sheet
 }

@@ -1,5 +1,5 @@
 import server/scenarios { kill, move_clock, start }
-import ./scenes { send_contract, send_report, with_one_grant }
+import ./scenes { add_broadcaster, put_licensee, send_contract, send_report, with_one_grant }
 
 const rows: List<Str> = [
   "night train,fr,TV,2027-06-30",
@@ -76,5 +76,50 @@ test "a row that several grants cover is recorded under the one stored first" wi
       "3,A,FR,tv,2027-05-15,{first},10",
       "4,A,FR,tv,2027-07-15,{second},2",
     ]
+  })
+}
+
+test "breaches are listed in line order, whatever their verdicts, once a rival is named"
+    with scenarios {
+  with_one_grant((admin, script) => {
+    open = admin.get("/grants").text_at("grants.0.contract")
+    in_germany = List.filled(8, "Night Train,DE,tv,2027-03-01")
+    id = send_report(script, in_germany[..1] + rows + in_germany).text_at("id")
+    _ = send_report(script, ["Night Train,FR,tv,2027-01-01"])
+    path = "/reports/{id}/breaches.csv"
+    header = "line,title,territory,medium,air_date,"
+      + "verdict,contract,contract_line,licensee,licensee_name"
+    expect admin.get(path).body.lines() == [header]
+
+    zdf = add_broadcaster(admin, "ZDF")
+    terms = [
+      "Night Train,FR,svod,2027-01-01,2028-01-01,no",
+      "Night Train,DE,tv,2027-03-01,2027-03-02,yes",
+    ]
+    late = send_contract(admin, "late", terms, zdf).text_at("id")
+    _ = put_licensee(admin, open, zdf)
+
+    sheet = admin.get(path)
+    german = "Night Train,DE,tv,2027-03-01,rejected,{late},3,{zdf},ZDF"
+    expect sheet.header("content-type") == "text/csv; charset=utf-8"
+    expect sheet.body.starts_with("\u{feff}")
+    french = "night train,fr,TV,2027-06-30,accepted,{open},2,{zdf},ZDF"
+    first: List<Text> = [header, "2,{german}", "3,{french}", "5,{german}"]
+    expect sheet.body.lines().map(line => copy line)
+      == first + List.filled_by(8, i => "{i + 9},{german}")
+
+    expect admin.get("/reports/0/breaches.csv").status() == 404
+  })
+}
+
+test "neither a title nor a licensee's name is run or changed in the list of breaches"
+    with scenarios {
+  with_one_grant((admin, script) => {
+    name = each("=1+1", "@home", "9-1-1", "007")
+    rival = add_broadcaster(admin, name)
+    _ = send_contract(admin, "odd", ["{name},FR,tv,2027-01-01,2028-01-01,yes"], rival)
+    id = send_report(script, ["{name},FR,tv,2027-03-01"]).text_at("id")
+    cells = csv.rows(admin.get("/reports/{id}/breaches.csv").body, ',')[1]
+    expect cells[1] == "'{name}" and cells[9] == "'{name}"
   })
 }
