@@ -3,6 +3,7 @@ import json { Json }
 import time { Date }
 import server/http { Request, SignedIn }
 import server/verbs { Verbs }
+import ./broadcasters
 import ./names
 import ./paging { PageSize, usual_page_size }
 import ./registry { GrantKey }
@@ -39,16 +40,28 @@ pub fn view(key: GrantKey, grant: Grant, licensee: Text?) -> GrantView {
   }
 }
 
-data Search is http.Query { title: Text = "", from: Text = "", limit: PageSize = usual_page_size }
+// Stands for the licensee of an open contract. No broadcaster has it as an id, since those are hex.
+const no_licensee = "none"
+
+data Search is http.Query {
+  title: Text = "",
+  licensee: Text?,
+  from: Text = "",
+  limit: PageSize = usual_page_size,
+}
+
 data Found is Json { grants: List<GrantView>, next: Text? }
 
 // Finds any part of a title, which takes a scan, since no index could.
 fn search(_manager: SignedIn<Text>, request: Request, wanted: Search) -> Found {
   database.read(request, state => {
+    if wanted.licensee is some(id) and id != no_licensee { broadcasters.check_exists(state, id) }
     part = names.key_of(wanted.title)
     page = state.registry.grants.all().page(wanted.from, wanted.limit, (key, grant) => {
       if not key.0.contains(part) { return none }
-      some(view(key, grant.value, state.registry.licensee_of(key.1)))
+      licensee = state.registry.licensee_of(key.1)
+      if wanted.licensee is some(id) and id != (licensee else no_licensee) { return none }
+      some(view(key, grant.value, licensee))
     })
 
     Found { grants: page.items, next: page.next }
