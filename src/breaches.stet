@@ -33,7 +33,9 @@ type Rivals { broadcaster: Text, by_title: Map<Text, List<Filed>> = Map() }
 fn Rivals.find_breached(edit self, registry: Registry, airing: Airing) -> GrantKey? {
   title = airing.title.key
   grants = @by_title.get_or_insert_by(title, () => {
-    registry.grants_for(title, @broadcaster, :rival).filter(filed => filed.grant.is_exclusive)
+    registry.grants_of(title).filter(filed => {
+      filed.grant.is_exclusive and registry.standing(filed.key.1, @broadcaster) is :rival
+    })
   })
 
   grants.first_where(filed => filed.grant.covers(airing))?.key

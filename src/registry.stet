@@ -256,16 +256,11 @@ pub spec fn Registry.has_filed(self, filed: Filed) -> Bool {
   @grants.row(filed.key) is some(stored) and identical(stored.value, filed.grant.value)
 }
 
-// Returns a title's grants that have this standing with a broadcaster, in the order of storing.
-pub fn Registry.grants_for(self, title: Str, broadcaster: Str, standing: Standing) -> List<Filed> {
-  claim every filed in result {
-    @has_filed(filed) and filed.key.0 == title and @standing(filed.key.1, broadcaster) == standing
-  }
-
+// Returns the grants that are filed under a title's key, in the order that they were stored.
+pub fn Registry.grants_of(self, title: Str) -> List<Filed> {
+  claim every filed in result { @has_filed(filed) and filed.key.0 == title }
   claim every key: GrantKey {
-    if @grants.row(key) is not none
-        and key.0 == title
-        and @standing(key.1, broadcaster) == standing {
+    if @grants.row(key) is not none and key.0 == title {
       any filed in result { filed.key == key }
     }
   }
@@ -275,10 +270,6 @@ pub fn Registry.grants_for(self, title: Str, broadcaster: Str, standing: Standin
   }
 
   var found = List<Filed>()
-  for row in @grants.all().under(title) {
-    key = row.key()
-    if @standing(key.1, broadcaster) == standing { found.push(Filed { key, grant: row.value() }) }
-  }
-
+  for row in @grants.all().under(title) { found.push(Filed { key: row.key(), grant: row.value() }) }
   found
 }

@@ -278,7 +278,9 @@ pub fn Draft.confirm(self, registry: Registry, broadcaster: Str) -> Frozen<List<
 fn usable_grants(registry: Registry, broadcaster: Str, title: Str) -> List<Filed> {
   claim are_usable(result, registry, broadcaster, title)
 
-  registry.grants_for(title, broadcaster, :own) + registry.grants_for(title, broadcaster, :open)
+  all = registry.grants_of(title)
+  own = all.filter(filed => registry.standing(filed.key.1, broadcaster) is :own)
+  own + all.filter(filed => registry.standing(filed.key.1, broadcaster) is :open)
 }
 
 fn judge_airing(grants: [Filed], airing: Airing) -> Verdict {
