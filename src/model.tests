@@ -20,7 +20,8 @@ pub data Deal {
 }
 
 // A deal, and where a contract gives it. A list of these is in the order that they were stored.
-pub data Signed { deal: Deal, contract: Text, line: Int }
+// `licensee` is one of two broadcasters.
+pub data Signed { deal: Deal, contract: Text, line: Int, licensee: Pick? = none }
 
 // An accepted row has its grant's contract and line, and a rejected one has its reason's code.
 pub type Outcome = accepted(contract: Text, line: Int) | rejected(Text)
@@ -57,10 +58,22 @@ pub fn signed_in(contract: Str, deals: [Deal]) -> List<Signed> {
   List.filled_by(deals.size, i => Signed { deal: deals[i], contract, line: i + 2 })
 }
 
-pub fn outcome_of(aired: Aired, stored: [Signed]) -> Outcome {
+fn Signed.gives(self, aired: Aired) -> Bool {
   Aired { title, territory, medium, day } = aired
-  wanted = Right { title, territory, medium, day }
-  if stored.first_where(signed => signed.deal.rights().has(wanted)) is some(signed) {
+  @deal.rights().has(Right { title, territory, medium, day })
+}
+
+fn Signed.is_rival_of(self, by: Pick) -> Bool { @licensee == 1 - by }
+
+pub fn breached_by(aired: Aired, by: Pick, stored: [Signed]) -> Signed? {
+  stored.first_where(it => it.is_rival_of(by) and it.deal.is_exclusive and it.gives(aired))
+}
+
+pub fn outcome_of(aired: Aired, by: Pick, everyones: [Signed]) -> Outcome {
+  Aired { title, territory, medium, .. } = aired
+  stored = everyones.filter(signed => not signed.is_rival_of(by))
+  covering = stored.filter(signed => signed.gives(aired))
+  if (covering.first_where(it => it.licensee == by) else covering.first()) is some(signed) {
     return :accepted(signed.contract, signed.line)
   }
 

@@ -4,7 +4,7 @@ import json
 import server/scenarios { Reply, TestClient, power_loss, start }
 import ./model { Aired, Deal, Outcome, Pick, Signed }
 import ./scenes {
-  add_broadcaster, add_script, log_in, send_contract, send_report_file, with_server,
+  add_broadcaster, add_script, log_in, put_licensee, send_contract, send_report_file, with_server,
 }
 
 // Each is a row that can't be read. A "?" is sent as a byte that isn't UTF-8.
@@ -40,8 +40,9 @@ type Lines = List<Line> where it.size <= 8
 
 // Generated files are seldom equal, so two of the actions send the last file again.
 type Action =
-  | contract(document: Pick, first: Deal, more: MoreDeals)
-  | same_terms(document: Pick)
+  | contract(document: Pick, first: Deal, more: MoreDeals, licensee: Pick?)
+  | same_terms(document: Pick, licensee: Pick?)
+  | name(back: Back, licensee: Pick)
   | report(by: Pick, lines: Lines)
   | same_report(by: Pick)
   | power_loss
@@ -49,7 +50,13 @@ type Action =
 type Actions = List<Action> where it.size <= 12
 
 // What the server has acknowledged. `reply` is the body that it sent.
-data SentContract { id: Text, document: Pick, deals: List<Deal>, reply: Text }
+data SentContract {
+  id: Text,
+  document: Pick,
+  deals: List<Deal>,
+  history: List<Pick> = [],
+  reply: Text = "",
+}
 
 data SentReport {
   id: Text,
@@ -68,6 +75,8 @@ fn SentReport.shown(self) -> Text {
 // The cells of a report's two downloads, below their headings.
 data Sheets { accepted: List<List<Text>> = [], rejected: List<List<Text>> = [] }
 
+const broadcaster_names: List<Text> = ["Arte", "Nine"]
+
 type Office {
   manager: TestClient,
   broadcasters: List<Text>,
@@ -79,14 +88,18 @@ type Office {
 
 fn Office.open() -> Office {
   manager = log_in("admin")
-  broadcasters: List<Text> = [add_broadcaster(manager, "Arte"), add_broadcaster(manager, "Nine")]
+  broadcasters = broadcaster_names.map(name => add_broadcaster(manager, name))
   Office { manager, broadcasters, scripts: broadcasters.map(id => add_script(manager, id).0) }
 }
 
-fn Office.send_contract(edit self, document: Pick, deals: [Deal]) {
+fn Office.send_contract(edit self, document: Pick, deals: [Deal], licensee: Pick? = none) {
   rows = deals.map(deal => deal.row()).join("\n")
-  reply = send_contract(@manager, "document {document}", [rows])
+  reply = send_contract(@manager, "document {document}", [rows], @id_of(licensee))
   if @contracts.first_where(it => it.document == document and it.deals == deals) is some(earlier) {
+    if licensee is not none and licensee != earlier.history.last() {
+      return check_conflict(reply, "different_licensee", "contract", earlier.id)
+    }
+
     expect reply.status() == 200 and reply.body == earlier.reply
     return
   }
@@ -101,9 +114,38 @@ fn Office.send_contract(edit self, document: Pick, deals: [Deal]) {
   if not at_fault.is_empty() { return check_refusal(reply, at_fault, sound) }
   expect reply.status() == 201
   id = reply.text_at("id")
-  check_grants(reply, model.signed_in(id, deals))
   @grants.append(model.signed_in(id, deals))
-  @contracts.push(SentContract { id, document, deals, reply: reply.body })
+  @contracts.push(SentContract { id, document, deals })
+  @record_contract(@contracts.size - 1, licensee, reply)
+}
+
+fn Office.id_of(self, licensee: Pick?) -> Text? { licensee.map(pick => copy @broadcasters[pick]) }
+
+fn Office.name(edit self, back: Back, licensee: Pick) {
+  at = @contracts.size - 1 - back
+  reply = put_licensee(@manager, @contracts.get(at)?.id else "nothing", @broadcasters[licensee])
+  expect reply.status() == if at < 0 { 404 } else { 200 }
+  if at >= 0 { @record_contract(at, licensee, reply) }
+}
+
+// Notes any licensee that was sent for a contract, and checks the reply that shows that contract.
+fn Office.record_contract(edit self, at: Int, named: Pick?, reply: Reply) {
+  if named is some(new) and @contracts[at].history.last() != new {
+    @contracts[at].history.push(new)
+  }
+
+  @contracts[at].reply = reply.body
+  SentContract { id, history, .. } = copy @contracts[at]
+  for edit signed in @grants {
+    if signed.contract == id { signed.licensee = history.last() }
+  }
+
+  @check_grants(reply, @grants.filter(signed => signed.contract == id))
+  expect json.parse(reply.body).at("licensee").opt_text() == @id_of(history.last())
+  expect reply.int_at("licensee_history.size") == history.size
+  for index, pick in history {
+    expect reply.text_at("licensee_history.{index}.licensee") == @broadcasters[pick]
+  }
 }
 
 fn check_refusal(reply: Reply, at_fault: [Signed], sound: [Signed]) {
@@ -120,7 +162,7 @@ fn check_refusal(reply: Reply, at_fault: [Signed], sound: [Signed]) {
 }
 
 // Writes each grant in a reply as a line of a term sheet again.
-fn check_grants(reply: Reply, expected: [Signed]) {
+fn Office.check_grants(self, reply: Reply, expected: [Signed]) {
   shown = List.filled_by(reply.int_at("grants.size"), i => {
     grant = json.parse(reply.json_at("grants.{i}"))
     cells: List<Text> = [
@@ -132,10 +174,11 @@ fn check_grants(reply: Reply, expected: [Signed]) {
       "{grant.at("exclusive").bool()}",
     ]
 
-    (grant.at("contract").text(), grant.at("line").int(), cells.join(","))
+    licensee = grant.at("licensee").opt_text()
+    (grant.at("contract").text(), grant.at("line").int(), cells.join(","), licensee)
   })
 
-  expect shown == expected.map(it => (it.contract, it.line, it.deal.row()))
+  expect shown == expected.map(it => (it.contract, it.line, it.deal.row(), @id_of(it.licensee)))
 }
 
 fn Office.send_report(edit self, by: Pick, lines: [Line], replaces: Text? = none) {
@@ -164,7 +207,7 @@ fn Office.send_report(edit self, by: Pick, lines: [Line], replaces: Text? = none
     return check_repeat(reply, newest)
   }
 
-  sheets = expected_sheets(lines, @grants)
+  sheets = expected_sheets(lines, by, @grants)
   expect reply.status() == 201 and reply.text_at("broadcaster") == @broadcasters[by]
   expect json.parse(reply.body).at("replaces").opt_text() == replaces
   expect reply.int_at("rows_read") == lines.count(line => line is not :blank)
@@ -191,14 +234,14 @@ fn report_file(lines: [Line]) -> List<u8> {
   concat(["title,territory,medium,air_date\n", texts.join("")]).replace("?", [0xe9])
 }
 
-fn expected_sheets(lines: [Line], grants: [Signed]) -> Sheets {
+fn expected_sheets(lines: [Line], by: Pick, grants: [Signed]) -> Sheets {
   var sheets = Sheets {}
   for index, line in lines {
     number = "{index + 2}"
     match line {
       :aired(aired) => {
         cells = "{number},{aired.row()}".split(',').map(cell => "{cell}")
-        match model.outcome_of(aired, grants) {
+        match model.outcome_of(aired, by, grants) {
           :accepted(contract, at) => sheets.accepted.push(cells + [contract, "{at}"])
           :rejected(code) => sheets.rejected.push(cells + [code, reason_for(code), ""])
         }
@@ -214,9 +257,36 @@ fn expected_sheets(lines: [Line], grants: [Signed]) -> Sheets {
   sheets
 }
 
+fn Office.expected_breaches(self, sent: SentReport) -> List<List<Text>> {
+  var rows = List<List<Text>>()
+  for index, line in sent.lines {
+    :aired(aired) = line else continue
+    grant = model.breached_by(aired, sent.by, @grants) else continue
+    (number, rival) = ("{index + 2}", 1 - sent.by)
+    verdict = if sent.sheets.accepted.any(cells => cells[0] == number) {
+      "accepted"
+    } else {
+      "rejected"
+    }
+
+    cells = "{number},{aired.row()},{verdict},{grant.contract},{grant.line}".split(',')
+      .map(cell => "{cell}")
+    rows.push(cells + [@broadcasters[rival], broadcaster_names[rival]])
+  }
+
+  rows
+}
+
 // Reads back all that was acknowledged, and checks that nothing else is listed.
 fn Office.audit(self) {
-  check_grants(@manager.get("/grants?limit=200"), @grants.sorted_by(it => it.deal.title))
+  by_title = @grants.sorted_by(it => it.deal.title)
+  @check_grants(@manager.get("/grants?limit=200"), by_title)
+  licensees: List<Pick?> = [none, 0, 1]
+  for licensee in licensees {
+    found = @manager.get("/grants?limit=200&licensee={@id_of(licensee) else "none"}")
+    @check_grants(found, by_title.filter(it => it.licensee == licensee))
+  }
+
   for sent in @contracts {
     expect @manager.get("/contracts/{sent.id}").body == sent.reply
     expect @manager.get("/contracts/{sent.id}/document").body == "document {sent.document}"
@@ -237,6 +307,7 @@ fn Office.audit(self) {
     expect @manager.get("/reports/{sent.id}").body == sent.shown()
     expect @cells_in("/reports/{sent.id}/accepted.csv") == sent.sheets.accepted
     expect @cells_in("/reports/{sent.id}/rejected.csv") == sent.sheets.rejected
+    expect @cells_in("/reports/{sent.id}/breaches.csv") == @expected_breaches(sent)
   }
 }
 
@@ -258,13 +329,14 @@ test "the server answers as the model does" (actions: Actions) with scenarios {
     var office = Office.open(), last_deals = List<Deal>(), last_lines = every_airing()
     for action in actions {
       match action {
-        :contract(document, first, more) => {
+        :contract(document, first, more, licensee) => {
           last_deals = [first] + more
-          office.send_contract(document, last_deals)
+          office.send_contract(document, last_deals, licensee)
         }
-        :same_terms(document) => if not last_deals.is_empty() {
-          office.send_contract(document, last_deals)
+        :same_terms(document, licensee) => if not last_deals.is_empty() {
+          office.send_contract(document, last_deals, licensee)
         }
+        :name(back, licensee) => office.name(back, licensee)
         :report(by, lines) => {
           last_lines = lines
           office.send_report(by, lines)
@@ -277,7 +349,7 @@ test "the server answers as the model does" (actions: Actions) with scenarios {
       }
     }
 
-    office.send_report(0, every_airing())
+    for by in 0..2 { office.send_report(by, every_airing()) }
     office.audit()
   })
 }
@@ -301,7 +373,8 @@ fn exclusive_deal(title: Pick) -> Deal {
   Deal { title, territories: :both, media: :both, start: 1, days: 1, is_exclusive: true }
 }
 
-// `back` counts from the newest report, whoever sent it, and names an unknown id past the oldest.
+// Counts from the newest contract, or the newest report of anyone's. Past the oldest, it stands for
+// an unknown id.
 type Back = Int where 0 <= it <= 3
 
 type Correction =
@@ -309,6 +382,7 @@ type Correction =
   | replace(by: Pick, films: Films, back: Back)
   | replace_own(films: Films, back: Back)
   | late_contract
+  | name(back: Back, licensee: Pick)
   | power_loss
 
 type Corrections = List<Correction> where it.size <= 24
@@ -323,6 +397,7 @@ fn Office.correct(edit self, step: Correction) {
       @send_report(own.by, films.lines(), own.id)
     }
     :late_contract => @send_contract(0, [exclusive_deal(1)])
+    :name(back, licensee) => @name(back, licensee)
     :power_loss => {
       power_loss()
       start([])

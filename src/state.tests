@@ -29,7 +29,7 @@ fn check_report(edit state: State, stored: [Signed], id: Str, rows: [Aired]) {
 
   expect report.rows_read == rows.size
   for index, aired in rows {
-    expect stored_outcome(state.log, (id, index + 2)) == model.outcome_of(aired, stored)
+    expect stored_outcome(state.log, (id, index + 2)) == model.outcome_of(aired, 0, stored)
   }
 }
 
