@@ -31,6 +31,8 @@ manager=$(field token)
 call 201 "$manager" /broadcasters -H 'Content-Type: application/json' -d '{"name":"Arte"}'
 call 201 "$manager" "/broadcasters/$(field id)/keys" -H 'Content-Type: application/json' -d '{"label":"a"}'
 script=$(field key)
+call 201 "$manager" /broadcasters -H 'Content-Type: application/json' -d '{"name":"ZDF"}'
+rival=$(field id)
 
 # Usage: term_sheet TITLES. Spreads 5,000 exclusive grants, each for its own territories, over the titles.
 term_sheet() {
@@ -47,7 +49,7 @@ term_sheet 1000 >library.csv
 term_sheet 1 >one_title.csv
 call 201 "$manager" /contracts -F contract=@signed.pdf -F terms=@library.csv
 contract=$(field id)
-call 201 "$manager" /contracts -F contract=@small.pdf -F terms=@one_title.csv
+call 201 "$manager" /contracts -F contract=@small.pdf -F terms=@one_title.csv -F "licensee=$rival"
 call 409 "$manager" /contracts -F contract=@small.pdf -F terms=@library.csv
 same "$(count with_contract)" 5000
 
@@ -92,6 +94,18 @@ call 200 "$manager" "/reports/$in_time/accepted.csv"
 same "$(count "$contract")" 100000
 call 200 "$manager" "/reports/$late/rejected.csv"
 same "$(count outside_window)" 100000
+
+# Once the contract is a rival's, every row under it is a breach, whatever its verdict.
+call 200 "$manager" "/contracts/$contract/licensee" -X PUT -H 'Content-Type: application/json' -d "{\"licensee\":\"$rival\"}"
+same "$(count '"line"')" 5000
+call 200 "$manager" "/reports/$in_time/breaches.csv"
+same "$(count ",accepted,$contract,")" 100000
+report 2027-12-30 >breaching.csv
+call 201 "$script" /reports -F report=@breaching.csv
+call 200 "$manager" "/reports/$(field id)/breaches.csv"
+same "$(count ",rejected,$contract,")" 100000
+call 200 "$manager" "/grants?licensee=$rival&title=film+999+of"
+same "$(count '"line"')" 5
 
 kill $server
 wait $server

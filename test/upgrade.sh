@@ -1,8 +1,7 @@
 #!/bin/sh
-# Starts the built server on a store that an earlier build wrote. old_store/make.sh says what's in it.
+# Starts the built server on stores that earlier builds wrote. Each one's make.sh says what's in it.
 # PROGRAM is the server, and PORT and URL are where it should listen.
 set -e
-old=$(dirname "$0")/old_store
 
 start() {
   "$PROGRAM" >>server.log 2>&1 &
@@ -36,12 +35,30 @@ check_old_replies() {
   done
 }
 
+# Usage: open_store FOLDER
+open_store() {
+  old=$(dirname "$0")/$1
+  rm -rf data
+  tar -xzf "$old/data.tar.gz"
+  start
+  curl -fs -o reply "$URL/login" -d name=admin -d 'password=a long password'
+  manager=$(field token)
+  check_old_replies
+}
+
+# Usage: name_licensee CONTRACT BROADCASTER
+name_licensee() {
+  call 200 "$manager" "/contracts/$1/licensee" -X PUT -H 'Content-Type: application/json' -d "{\"licensee\":\"$2\"}"
+}
+
+# Usage: breaches REPORT ROWS
+breaches() {
+  call 200 "$manager" "/reports/$1/breaches.csv"
+  same "$(sed 1d reply | tr -d '\r')" "$2"
+}
+
 trap 'kill -9 $server 2>/dev/null || true' EXIT
-tar -xzf "$old/data.tar.gz"
-start
-curl -fs -o reply "$URL/login" -d name=admin -d 'password=a long password'
-manager=$(field token)
-check_old_replies
+open_store old_store
 
 # The two grants that now collide both stay, and keep out a third.
 call 200 "$manager" "/grants?title=ocean's"
@@ -75,6 +92,35 @@ call 201 "$script" /reports -F "report=@$old/report.csv" -F "replaces=$report"
 same "$(field accepted)" 3
 call 200 "$manager" "/reports/$report/accepted.csv"
 cmp reply "$old/replies/reports+$report+accepted.csv"
+
+# A row that both colliding grants cover is one breach, under the first of them that's a rival's.
+call 201 "$manager" /broadcasters -H 'Content-Type: application/json' -d '{"name":"ZDF"}'
+zdf=$(field id)
+for id in 06647c840e31c867fded01ef876ea058 06647c840df3494f8b7384c7a961dfc0; do
+  name_licensee $id "$zdf"
+  breaches "$report" "2,Ocean’s Eleven,FR,tv,2027-03-01,accepted,$id,2,$zdf,ZDF"
+done
+
+kill $server
+wait $server
+
+# Arte and ZDF have each had an airing accepted under one contract, which is open until it's named.
+open_store open_store
+call 200 "$manager" "/grants?licensee=none"
+night_train=$(field contract)
+call 200 "$manager" "/reports?limit=1"
+zdf=$(field broadcaster) zdf_report=$(field id)
+call 200 "$manager" "/reports?from=$(field next)"
+arte=$(field broadcaster) arte_report=$(field id)
+breaches "$zdf_report" ""
+
+name_licensee "$night_train" "$arte"
+breaches "$zdf_report" "2,Night Train,FR,tv,2027-03-01,accepted,$night_train,2,$arte,Arte"
+breaches "$arte_report" ""
+call 201 "$manager" "/broadcasters/$zdf/keys" -H 'Content-Type: application/json' -d '{"label":"b"}'
+printf '%s\n' title,territory,medium,air_date 'Night Train,FR,tv,2027-03-02' >report.csv
+call 201 "$(field key)" /reports -F report=@report.csv
+same "$(field rejected)" 1
 
 kill $server
 wait $server
