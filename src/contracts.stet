@@ -111,7 +111,11 @@ fn upload(manager: SignedIn<Text>, request: Request, form: multipart.Form) -> Re
       id = tx.new_id()
       collisions = state.registry.add(id, contract, terms)
       if collisions.is_empty() {
-        if licensee is some(named) { name_licensee(edit state, tx, id, named) }
+        if licensee is some(named) {
+          check_licensee(state, named)
+          state.registry.name_licensee(id, naming_in(tx, named))
+        }
+
         return http.json_of(201, view(state.registry, id))
       }
 
@@ -153,15 +157,15 @@ data NewLicensee is Json { licensee: Text }
 
 fn set_licensee(manager: SignedIn<Text>, request: Request, id: Str, new: NewLicensee) -> Response {
   database.write(request, manager, (state, tx) => {
-    name_licensee(edit state, tx, id, new.licensee)
+    check_licensee(state, new.licensee)
+    if not state.registry.contracts.has(id) { fail error.not_found() }
+    state.registry.name_licensee(id, naming_in(tx, new.licensee))
     http.json_of(200, view(state.registry, id))
   })
 }
 
-fn name_licensee(edit state: State, tx: Tx, id: Str, licensee: Str) {
-  check_licensee(state, licensee)
-  if not state.registry.contracts.has(id) { fail error.not_found() }
-  state.registry.name_licensee(id, Naming { licensee, named_by: tx.user_id, named_at: tx.now })
+fn naming_in(tx: Tx, licensee: Str) -> Naming {
+  Naming { licensee, named_by: tx.user_id, named_at: tx.now }
 }
 
 fn check_licensee(state: State, licensee: Str) {

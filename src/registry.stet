@@ -216,21 +216,27 @@ pub fn Registry.grants_in(self, contract_id: Str) -> List<(GrantKey, Frozen<Gran
   @grants.all_with_key(it => it.contract, contract_id).to_list().sorted_by(((key, _)) => key.2)
 }
 
+// The licensee in the last place of a contract's history. Claims use this, and the code doesn't.
+pub spec fn Registry.last_named(self, contract_id: Text) -> Text? {
+  place = @namings.count_in(:under(contract_id))
+  if 0 <= place <= Int.max_value() { @namings.row((contract_id, place))?.licensee } else { none }
+}
+
 // Returns the id of the broadcaster that a contract belongs to now, or none while it's open.
 pub fn Registry.licensee_of(self, contract_id: Str) -> Text? {
+  claim result == @last_named(contract_id)
+
   @namings.get((contract_id, @namings.count_under(contract_id)))?.licensee
 }
 
 // Adds to a contract's history, unless it already has that licensee.
 pub fn Registry.name_licensee(edit self, contract_id: Str, take naming: Naming) {
-  claim @licensee_of(contract_id) == (old naming).licensee
+  claim @last_named(contract_id) == (old naming).licensee
   claim every other: Text {
-    if other != contract_id { @licensee_of(other) == (old self).licensee_of(other) }
+    if other != contract_id { @last_named(other) == (old self).last_named(other) }
   }
 
-  claim if (old self).licensee_of(contract_id) == (old naming).licensee {
-    identical(self, old self)
-  }
+  claim if (old self).last_named(contract_id) == (old naming).licensee { identical(self, old self) }
 
   claim identical(@contracts, old @contracts) and identical(@grants, old @grants)
 
@@ -242,8 +248,8 @@ pub fn Registry.name_licensee(edit self, contract_id: Str, take naming: Naming) 
 pub type Standing = own | open | rival
 
 pub fn Registry.standing(self, contract_id: Str, broadcaster: Str) -> Standing {
-  claim (result is :open) == (@licensee_of(contract_id) is none)
-  claim (result is :own) == (@licensee_of(contract_id) == broadcaster)
+  claim (result is :open) == (@last_named(contract_id) is none)
+  claim (result is :own) == (@last_named(contract_id) == broadcaster)
 
   licensee = @licensee_of(contract_id) else return :open
   if licensee == broadcaster { :own } else { :rival }
@@ -253,7 +259,13 @@ pub fn Registry.standing(self, contract_id: Str, broadcaster: Str) -> Standing {
 pub data Filed { key: GrantKey, grant: Frozen<Grant> }
 
 pub spec fn Registry.has_filed(self, filed: Filed) -> Bool {
-  @grants.row(filed.key) is some(stored) and identical(stored.value, filed.grant.value)
+  @grants.row(filed.key) is some(stored) and stored.value == filed.grant.value
+}
+
+pub spec fn is_in_key_order(grants: [Filed]) -> Bool {
+  every j in 0..grants.size {
+    every i in 0..j { grants[i].key < grants[j].key }
+  }
 }
 
 // Returns the grants that are filed under a title's key, in the order that they were stored.
@@ -265,11 +277,19 @@ pub fn Registry.grants_of(self, title: Str) -> List<Filed> {
     }
   }
 
-  claim every j in 0..result.size {
-    every i in 0..j { result[i].key < result[j].key }
-  }
+  claim is_in_key_order(result)
 
   var found = List<Filed>()
-  for row in @grants.all().under(title) { found.push(Filed { key: row.key(), grant: row.value() }) }
+  for row in @grants.all().under(title) {
+    invariant every filed in found { @has_filed(filed) and filed.key.0 == title }
+    invariant every key: GrantKey {
+      if @grants.row(key) is not none and key.0 == title and not _rest.rows_left().has(key) {
+        any filed in found { filed.key == key }
+      }
+    }
+
+    found.push(Filed { key: row.key(), grant: row.value() })
+  }
+
   found
 }

@@ -152,7 +152,7 @@ pub proof fn an_exclusive_grant_stands_alone(
 }
 
 // Whether rows were added only with their report, and each new report has as many as it says.
-fn rows_add_up(before: ReportLog, after: ReportLog) -> Bool {
+inline fn rows_add_up(before: ReportLog, after: ReportLog) -> Bool {
   counts_match = after.reports.all_changes(before.reports, (id, _, new) => {
     new is some(report)
       and after.usage.count_under(id) == report.accepted

@@ -1,7 +1,7 @@
 // Decides which rows of a report are accepted, and why each of the others is rejected.
 import server/store
 import ./names
-import ./registry { Filed, GrantKey, Grants, Registry, is_filed_by_title }
+import ./registry { Filed, GrantKey, Grants, Registry, is_filed_by_title, is_in_key_order }
 import ./report_file { Flaw, Reading, Row }
 import ./rights { Airing, Grant, licenses }
 
@@ -68,14 +68,15 @@ spec fn reaches(grant: Grant, gap: Gap, airing: Airing) -> Bool {
 
 // Whether the grant at `key` is in an open contract, or in one of the broadcaster's own.
 pub spec fn may_use(registry: Registry, broadcaster: Str, key: GrantKey) -> Bool {
-  registry.standing(key.1, broadcaster) is :own | :open
+  licensee = registry.last_named(key.1)
+  licensee is none or licensee == broadcaster
 }
 
 // The broadcaster's own grants come before the open ones. After that, the keys of one title's
 // grants are in the order of their contracts' ids, and then of their lines.
 spec fn is_no_later(a: GrantKey, b: GrantKey, registry: Registry, broadcaster: Str) -> Bool {
-  is_own = registry.standing(a.1, broadcaster) is :own
-  if is_own == (registry.standing(b.1, broadcaster) is :own) { a <= b } else { is_own }
+  is_own = registry.last_named(a.1) == broadcaster
+  if is_own == (registry.last_named(b.1) == broadcaster) { a <= b } else { is_own }
 }
 
 // `outside_window` is true of any rejected airing, so a true reason may not be the right one.
@@ -134,12 +135,11 @@ pub proof fn rivals_make_no_difference(
   claim in_a == in_b
 }
 
-// Whether each grant of `a` that the broadcaster may use is in `b` too, with the same standing.
+// Whether each grant of `a` that the broadcaster may use is in `b` too, with the same licensee.
 spec fn is_kept_in(a: Registry, b: Registry, broadcaster: Str) -> Bool {
   every key: GrantKey {
     if a.grants.row(key) is not none and may_use(a, broadcaster, key) {
-      identical(a.grants.row(key), b.grants.row(key))
-        and a.standing(key.1, broadcaster) == b.standing(key.1, broadcaster)
+      identical(a.grants.row(key), b.grants.row(key)) and a.last_named(key.1) == b.last_named(key.1)
     }
   }
 }
@@ -204,6 +204,21 @@ spec fn follows_from(verdict: Verdict, grants: [Filed]) -> Bool {
   }
 }
 
+proof fn usable_grants_are_enough(
+  verdict: Verdict,
+  grants: [Filed],
+  registry: Registry,
+  broadcaster: Str,
+  airing: Airing,
+) {
+  claim if is_filed_by_title(registry.grants)
+      and verdict.airing() == airing
+      and are_usable(grants, registry, broadcaster, airing.title.key)
+      and follows_from(verdict, grants) {
+    is_fair(verdict, registry, broadcaster, airing)
+  }
+}
+
 spec fn is_backed_by(verdict: Verdict, usable: Map<Text, List<Filed>>) -> Bool {
   if verdict.airing() is some(airing) {
     usable.get(airing.title.key) is some(grants) and follows_from(verdict, grants)
@@ -262,15 +277,36 @@ pub fn Draft.confirm(self, registry: Registry, broadcaster: Str) -> Frozen<List<
 
   var changed = Map<Text, List<Filed>>()
   for title, was in @usable {
+    invariant every key, grants in changed { are_usable(grants, registry, broadcaster, key) }
+    invariant every key, grants in @usable {
+      if not _rest.has(key) and not changed.has(key) {
+        are_usable(grants, registry, broadcaster, key)
+      }
+    }
+
     now = usable_grants(registry, broadcaster, title)
     if now != was { changed[title] = now }
+  }
+
+  prove every row in @rows.value {
+    if is_filed_by_title(registry.grants)
+        and row.verdict.airing() is some(airing)
+        and not changed.has(airing.title.key) {
+      is_fair(row.verdict, registry, broadcaster, airing)
+    }
+  } by {
+    if row.verdict.airing() is some(aired) and @usable.get(aired.title.key) is some(grants) {
+      usable_grants_are_enough(row.verdict, grants, registry, broadcaster, aired)
+    }
   }
 
   if changed.is_empty() { return @rows }
   Frozen.of(@rows.value.map(row => {
     airing = row.verdict.airing() else return row
     grants = changed.get(airing.title.key) else return row
-    JudgedRow { line: row.line, verdict: judge_airing(grants, airing) }
+    verdict = judge_airing(grants, airing)
+    proof usable_grants_are_enough(verdict, grants, registry, broadcaster, airing)
+    JudgedRow { line: row.line, verdict }
   }))
 }
 
@@ -280,7 +316,9 @@ fn usable_grants(registry: Registry, broadcaster: Str, title: Str) -> List<Filed
 
   all = registry.grants_of(title)
   own = all.filter(filed => registry.standing(filed.key.1, broadcaster) is :own)
-  own + all.filter(filed => registry.standing(filed.key.1, broadcaster) is :open)
+  open = all.filter(filed => registry.standing(filed.key.1, broadcaster) is :open)
+  prove is_in_key_order(own) and is_in_key_order(open)
+  own + open
 }
 
 fn judge_airing(grants: [Filed], airing: Airing) -> Verdict {
