@@ -34,8 +34,8 @@ None.
 - One grant that collides refuses its whole contract. A new exclusive grant collides with a stored one even if that isn't exclusive.
 - The grants of one term sheet can't collide with each other. A refusal lists each line that collides with a stored grant, or with an earlier line that isn't itself listed, so the sheet would be accepted without them. If a listed line is mended and not removed, the sheet may be refused again. It names one collision for each, and leaves out `with_contract` if the other grant is in the same sheet.
 - The signed document may be any file that isn't empty. Each manager may store 100 GiB of them.
-- A refused contract's document isn't saved, unless the contract that it collides with was stored during its upload. Then it's deleted at once. If the disk won't delete it, or an upload is cut short while it's being saved, the file can stay in data/blobs until the next start at which the store has a contract. After a power loss during an upload, it can stay for good. No row or route leads to it.
-- Sending the same document and term sheet again returns the stored contract with 200.
+- A refused contract's document isn't saved, unless the contract or naming that it's refused for was stored during its upload. Then it's deleted at once. If the disk won't delete it, or an upload is cut short while it's being saved, the file can stay in data/blobs until the next start at which the store has a contract. After a power loss during an upload, it can stay for good. No row or route leads to it.
+- Sending the same document and term sheet again returns the stored contract with 200, unless the upload names a licensee that isn't that contract's present one.
 - A report's row that can't be read is rejected by itself, and is listed as it was sent. A line that's empty or has only spaces isn't a row. A bad header refuses the whole report with 400.
 - A quoted cell can't hold a copy of a whole row on a line of its own. If two lines of a quoted row each have a cell for every column, with a date under `start` or `air_date`, the quotes are taken to be stray. A term sheet is then refused, and each of those lines of a report is read by itself.
 - A script is told how many of its rows were accepted, but not which or why. So a report of one row does tell it whether it may air that, under its own contract or an open one.

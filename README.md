@@ -1,6 +1,6 @@
 # License Window Registry
 
-An HTTP service for a distributor's rights team. Managers upload signed contracts with their term sheets, and broadcasters' scripts upload usage reports. It rejects a grant that would share exclusive rights, and usage that no grant covers. NOTES.md has its rules and limits.
+An HTTP service for a distributor's rights team. Managers upload signed contracts with their term sheets, and broadcasters' scripts upload usage reports. It rejects a grant that would share exclusive rights, and usage that none of the broadcaster's own or open contracts covers. NOTES.md has its rules and limits.
 
 ## Running it
     stet build
@@ -28,6 +28,23 @@ Then give a broadcaster a key, send a report with it, and download the rejected 
     REPORT=$(curl -s $URL/reports --oauth2-bearer $KEY -F report=@usage.csv | jq -r .id)
     curl $URL/reports/$REPORT/rejected.csv --oauth2-bearer $MANAGER
 
+## Naming a licensee
+A contract has only one licensee, which is the broadcaster that bought it, and that goes for all of its grants. Until one is named the contract is *open*, and covers any broadcaster's airings, even if it's exclusive. To name one at upload, add `-F licensee=$ARTE`. To find the open grants, and name or correct a licensee later:
+
+    CONTRACT=$(curl -s "$URL/grants?licensee=none" --oauth2-bearer $MANAGER | jq -r '.grants[0].contract')
+    curl -X PUT $URL/contracts/$CONTRACT/licensee --oauth2-bearer $MANAGER --json "{\"licensee\":\"$ARTE\"}"
+
+A licensee can't be taken off again. A contract and its grants show the present `licensee`, or leave it out while open. The contract's `licensee_history` has each naming, oldest first, with `named_by` and `named_at`. Naming the present licensee again adds nothing.
+
+A blank or unknown id gets 400 `unknown_licensee`. Sending a contract's two files again never changes its licensee. If they come with any but the present one, they get 409 `different_licensee`, with the stored one's id as `contract`. Contracts collide whoever their licensees are.
+
+A report is judged as if other broadcasters' contracts didn't exist, so its rejection list gives none of them away. A naming applies to each report that's stored after it, whatever the air dates, and earlier verdicts stand.
+
+## Finding breaches
+    curl $URL/reports/$REPORT/breaches.csv --oauth2-bearer $MANAGER
+
+This lists each row, accepted or rejected, that another broadcaster's exclusive grant covers, with its `verdict` and that grant's `contract`, `contract_line`, `licensee` and `licensee_name`. It goes by today's grants and licensees, so it also finds old airings once a contract is named or arrives late. **It shows rivals' deals, so don't send it to a broadcaster.**
+
 ## Correcting a report
 Send the whole mended file, with the earlier report's id in the text field `replaces`:
 
@@ -35,7 +52,7 @@ Send the whole mended file, with the earlier report's id in the text field `repl
       'Night Train,FR,tv,2027-06-30' 'Night Train,FR,tv,2027-06-01' >usage.csv
     curl $URL/reports --oauth2-bearer $KEY -F report=@usage.csv -F replaces=$REPORT
 
-The file is judged whole against today's grants, even if it's the very same file, and its report shows `replaces`. The earlier report shows `replaced_by`, and is left out of `GET /reports`. By its id it keeps its counts and both downloads. A replacement can itself be replaced.
+The file is judged whole against today's grants and licensees, even if it's the very same file, and its report shows `replaces`. The earlier report shows `replaced_by`, and is left out of `GET /reports`. By its id it keeps its counts and its downloads. A replacement can itself be replaced.
 
 The first of these that fits is the reply, and only a 201 stores or replaces anything.
 
@@ -50,6 +67,8 @@ The first of these that fits is the reply, and only a 201 stores or replaces any
 Without `replaces`, a file that has had rows accepted from the same broadcaster stores nothing. It gets 200 with the newest report that accepted rows from it, replaced or not. **A changed file that's sent without `replaces` is a new report,** even if only one byte differs, so the rows that it repeats are counted twice.
 
 ## Upgrading
+Contracts that an earlier build stored are open, with an empty history.
+
 Names match whatever their case or spacing, and whichever look-alike quotes, dashes or letters they have. NOTES.md lists those. Data that an earlier build stored is matched that way from the first start. Back it up first, since an earlier build won't open it afterward.
 
 Earlier verdicts stand. Two stored grants that now collide, such as exclusive ones for "Ocean's Eleven" and "Ocean’s Eleven", both stay. Nothing points them out, but a search for either title finds both. Each still covers airings, and keeps out new grants.
@@ -59,13 +78,15 @@ Callers send their token or key as a bearer token. A list takes `limit` (up to 2
 
 | Route | Who | What it does |
 |-|-|-|
-| `POST /contracts` | manager | Takes the files `contract` and `terms`. A 409 lists each `line` that's at fault, with the other grant's `with_contract` and `with_line` |
+| `POST /contracts` | manager | Takes the files `contract` and `terms`, and an optional `licensee`. A 409 `collision` lists each `line` that's at fault, with the other grant's `with_contract` and `with_line` |
 | `GET /contracts/:id` | manager | Shows a contract and its grants. Add `/document` for the signed file |
-| `GET /grants?title=` | manager | Finds the grants whose title contains that text |
+| `PUT /contracts/:id/licensee` | manager | Names a broadcaster by its id as `licensee`, and shows the contract |
+| `GET /grants?title=&licensee=` | manager | Finds the grants whose title contains that text. `licensee` keeps one broadcaster's, or with `none` the open ones. An unknown id gets 404 |
 | `POST /reports` | broadcaster's key | Takes the file `report` and an optional `replaces`, and replies with `rows_read`, `accepted` and `rejected` |
 | `GET /reports`, `GET /reports/:id` | manager | Lists the reports that aren't replaced, newest first, or shows any one. `?broadcaster=ID` narrows the list |
 | `GET /reports/:id/rejected.csv` | manager | The rejected rows, each with its line and its reason |
 | `GET /reports/:id/accepted.csv` | manager | The accepted rows, each with the grant that covers it |
+| `GET /reports/:id/breaches.csv` | manager | The rows that another broadcaster's exclusive grant covers |
 | `POST`, `GET /broadcasters` | manager | Adds one by `name`, or lists them |
 | `POST`, `GET /broadcasters/:id/keys` | manager | Makes a key from a `label` and the manager's `password`, and shows it once, or lists the keys |
 | `DELETE /broadcasters/:id/keys/:key_id` | manager | Revokes a key |
@@ -76,7 +97,7 @@ Callers send their token or key as a bearer token. A list takes `limit` (up to 2
 
 Term sheets and reports are CSV in UTF-8, with the columns shown above, in any order. Other columns are ignored, up to 200 in all. Dates are written as 2027-03-01, and a window includes its `start` but not its `end`.
 
-A contract's upload may take 50 MiB, of which the term sheet may take 5 MiB and have 5,000 grants. A report's may take 20 MiB and have 100,000 rows. The largest uploads take a few seconds, during which other writes may wait. They take longer if one title has thousands of grants, since each row or new grant is compared with all of its title's. With 5,000, a report of 100,000 rows for that title can take 45 seconds. A contract whose write takes over 10 seconds gets 503 if other writes are waiting.
+A contract's upload may take 50 MiB, of which the term sheet may take 5 MiB and have 5,000 grants. A report's may take 20 MiB and have 100,000 rows. The largest uploads take a few seconds, during which other writes may wait. They take longer if one title has thousands of grants, since each row or new grant is compared with all of its title's. With 5,000, a report of 100,000 rows for that title can take 15 seconds, and so can its list of breaches. If a contract or a naming changes a title's grants while a report is being judged, that title's rows are judged again as they're stored. An upload whose write takes over 10 seconds gets 503 if other writes are waiting.
 
 ## What's proved, and what's tested
 The proofs take the store library's word for how its tables work. They're about calls that finish, and a change that panics saves nothing.
@@ -84,23 +105,27 @@ The proofs take the store library's word for how its tables work. They're about 
 **Proved of every route,** including any that's added later, for a store that starts empty. The upgrade of names that an earlier build stored is outside the proofs, and can leave two grants that collide. Each rule is also checked of what every write adds, on any store.
 - No two stored grants share a title, a medium, a territory and a day if either is exclusive. So an airing under an exclusive grant is licensed by no other.
 - Each accepted row is recorded under a stored grant that covers it.
+- No row is accepted under a contract that's another broadcaster's when its report is stored.
+- Each naming gives a stored contract a stored broadcaster, and comes after that contract's earlier namings.
 - Each report has exactly as many stored rows, accepted and rejected, as its counts say, and no row is stored without its report.
 - Each grant has a stored contract.
 - A report is replaced at most once, and only by a report of the same broadcaster.
 - No two reports that are still unreplaced have accepted rows from one broadcaster's file. Files are told apart by their hashes.
-- No broadcaster, contract, grant, report or row is ever changed or removed.
+- No broadcaster, contract, grant, naming, report or row is ever changed or removed.
 
-**Proved of the functions that the two upload routes call:**
+**Proved of the functions that the routes for uploads and naming call:**
 - Adding a contract either stores it with all of its grants, or changes no contract or grant. It keeps the earlier ones, adds no others, and is only refused for a real collision.
-- Each row that was read gets one verdict. A readable row is accepted exactly when a grant covers it, among those that were stored when it was judged. It goes under the first such grant, by contract id and then by line. If it's rejected, its reason is the first of title, territory, medium and date that no grant matches along with those before it.
+- Naming a licensee makes it that contract's present one, and changes no other contract's licensee and no grant. Naming the present one changes nothing.
+- Each row that was read gets one verdict. A readable row is accepted exactly when one of the broadcaster's own or open grants covers it, going by the grants and licensees when its report is stored. It goes under the first such grant, with the broadcaster's own before the open ones, then by contract id and then by line. If it's rejected, its reason is the first of title, territory, medium and date that none of those grants matches along with those before it. So other broadcasters' contracts make no difference to its verdict or its reason.
 - Adding a report stores its record, and each of its rows under that verdict. It keeps the earlier reports and rows, adds no others, and its counts add up to the rows read.
 - A contract counts as a repeat exactly when a stored one has the same two hashes.
 - A report without `replaces` counts as a repeat exactly when the same broadcaster has had rows accepted from a file with its hash, and is answered with the one of those reports that has the highest id. One with `replaces` gets the outcome that the table above gives. On a store that started empty, neither is answered with another broadcaster's report.
 
 **Only tested:**
 - Reading the CSV files into grants and rows, so that no row is skipped or read twice, and which spellings count as the same name.
-- That the routes accept valid uploads, pass the right files, hashes, broadcaster and `replaces` to the proved code, and word its answers truly. src/routes.tests sends generated uploads to the server, with unreadable rows, repeats, corrections and power losses. It compares the replies, the list of grants and the downloads with a plain model of the spec, down to each row's grant or reason.
-- That an earlier build's data opens, reads back as it was, and is matched the new way. test/upgrade.sh starts the built server on such a store.
+- That the routes accept valid uploads, pass the right files, hashes, broadcaster, `licensee` and `replaces` to the proved code, and word its answers truly. src/routes.tests sends generated uploads to the server, with unreadable rows, repeats, namings, corrections and power losses. It compares the replies, the list of grants and the downloads with a plain model of the spec, down to each row's grant or reason.
+- That an earlier build's data opens, reads back as it was, and is matched the new way. test/upgrade.sh starts the built server on two such stores.
+- Which rows are breaches, what a contract shows of its history, and the replies `unknown_licensee` and `different_licensee`.
 - That lists leave out just the replaced reports, and that a report shows the right `replaces` and `replaced_by`.
 - That the ids of contracts and reports are in the order of storing, even after the clock goes back.
 - Which lines a refusal lists, that a refused contract's document doesn't stay on the disk, search and paging.
