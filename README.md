@@ -106,7 +106,7 @@ The proofs take the store library's word for how its tables work. They're about 
 - No two stored grants share a title, a medium, a territory and a day if either is exclusive. So an airing under an exclusive grant is licensed by no other.
 - Each accepted row is recorded under a stored grant that covers it.
 - No row is accepted under a contract that's another broadcaster's when its report is stored.
-- Each naming gives a stored contract a stored broadcaster, and comes after that contract's earlier namings.
+- Each naming gives a stored contract a stored broadcaster, and is numbered next in that contract's history.
 - Each report has exactly as many stored rows, accepted and rejected, as its counts say, and no row is stored without its report.
 - Each grant has a stored contract.
 - A report is replaced at most once, and only by a report of the same broadcaster.
