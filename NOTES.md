@@ -1,26 +1,30 @@
 # Notes
 
 ## Open questions about the spec
-None.
+- **May an end be moved back past an airing that was accepted under that grant?** The ticket allows any earlier end, but doesn't mention such airings, and rule 1 has accepted usage covered by its grant. So that move gets 409 `accepted_usage`, even if the airing's report has been replaced. The cost is that a deal that ended in March, but had a May airing accepted, can only be ended after that airing. Allowing the move would leave the airing accepted outside its window, on a day that could be sold again.
 
 ## Rules that must always hold
-1. A usage row is accepted if, and only if, one stored grant covers its title, territory, medium and air date, and that grant's contract is open or the broadcaster's own. The licensees that count are those when the report is stored, even if one changes during the upload. A window counts its start day, but not its end day.
-2. Two grants for the same title and medium never share both a territory and a day if either is exclusive. The one exception is two grants that an earlier build stored, under names that it told apart.
+1. A usage row is accepted if, and only if, one stored grant covers its title, territory, medium and air date, and that grant's contract is open or the broadcaster's own. The licensees that count are those when the report is stored, even if one changes during the upload. A window counts its start day, but not its end day. The ends that count are also those when the report is stored, and an accepted row stays covered by the grant that it's recorded under.
+2. Two grants for the same title and medium never share both a territory and a day if either is exclusive. The one exception is two grants that an earlier build stored, under names that it told apart. A move never gives even those two another day to share.
 3. A report's accepted and rejected rows together account for every row read, and each rejection has a reason.
 4. A rejected grant leaves no trace in the store.
-5. A stored grant keeps its signed contract, and nothing that was acknowledged is lost or changed.
-6. Only managers see or add grants and name licensees, and only they see reports and breaches. A broadcaster's key only sends that broadcaster's reports, and only until it's revoked.
+5. A stored grant keeps its signed contract, and nothing that was acknowledged is lost or changed, except that a grant's end can be moved.
+6. Only managers see or add grants, move their ends and name licensees, and only they see reports and breaches. A broadcaster's key only sends that broadcaster's reports, and only until it's revoked.
 7. Names that differ only in the ways listed below are the same name everywhere: in collisions, reports and searches, and in data that an earlier build stored.
 8. A report is replaced at most once, only by its own broadcaster, and its rows and counts never change.
 9. One broadcaster's file never has accepted rows in two listed reports.
 10. Other broadcasters' contracts make no difference to a report's counts or its rejection list.
 11. Naming a licensee changes no grant's terms, no stored report and no earlier naming. A licensee is a stored broadcaster, and can be corrected but never taken off.
+12. A move changes only that one grant's end. Its other terms, the signed document, the licensee, other grants and stored reports stay as they were.
+13. No end that a grant has had is ever lost from its history.
+14. A request to move an end that doesn't get 200 changes nothing. But if the disk fails or the server stops while a move is being saved, it may be saved, whole, without its 200. Sending it again is safe.
 
 ## Other rules
 - An open contract's grants cover any broadcaster's row, even if they're exclusive.
 - A licensee's id has to match exactly, with no spaces around it. An unknown licensee's 400 comes before an unknown contract's 404. A `PUT` whose `licensee` is null or left out gets a plain 400.
 - In a search, an empty `licensee` is the same as none being sent, and keeps every grant.
-- A stored grant is final, even a mistaken exclusive one. It can't be corrected or ended early.
+- Apart from its end, a stored grant is final, even a mistaken exclusive one. It always keeps at least its start day.
+- A move's body may have no field but `end`. An end that isn't after the start gets its 400 before any 409.
 - Territories and media are plain names, and none contains another. "Worldwide" doesn't contain "FR", and "UK" isn't "GB", so the team has to agree on one set of names.
 - Titles, territories and media match whatever their case, spacing or invisible characters. These match too, while other accents and punctuation count:
   - ‘ ’ ‚ ‛ ʼ ′ ´ and \` match the plain apostrophe, and “ ” „ ‟ and ″ match the plain double quote.
@@ -34,7 +38,7 @@ None.
 - One grant that collides refuses its whole contract. A new exclusive grant collides with a stored one even if that isn't exclusive.
 - The grants of one term sheet can't collide with each other. A refusal lists each line that collides with a stored grant, or with an earlier line that isn't itself listed, so the sheet would be accepted without them. If a listed line is mended and not removed, the sheet may be refused again. It names one collision for each, and leaves out `with_contract` if the other grant is in the same sheet.
 - The signed document may be any file that isn't empty. Each manager may store 100 GiB of them.
-- A refused contract's document isn't saved, unless the contract or naming that it's refused for was stored during its upload. Then it's deleted at once. If the disk won't delete it, or an upload is cut short while it's being saved, the file can stay in data/blobs until the next start at which the store has a contract. After a power loss during an upload, it can stay for good. No row or route leads to it.
+- A refused contract's document isn't saved, unless the contract, naming or move that it's refused for was stored during its upload. Then it's deleted at once. If the disk won't delete it, or an upload is cut short while it's being saved, the file can stay in data/blobs until the next start at which the store has a contract. After a power loss during an upload, it can stay for good. No row or route leads to it.
 - Sending the same document and term sheet again returns the stored contract with 200, unless the upload names a licensee that isn't that contract's present one.
 - A report's row that can't be read is rejected by itself, and is listed as it was sent. A line that's empty or has only spaces isn't a row. A bad header refuses the whole report with 400.
 - A quoted cell can't hold a copy of a whole row on a line of its own. If two lines of a quoted row each have a cell for every column, with a date under `start` or `air_date`, the quotes are taken to be stray. A term sheet is then refused, and each of those lines of a report is read by itself.
@@ -42,7 +46,7 @@ None.
 - Identical rows in a report are separate airings. Rows aren't compared with those of other reports.
 - A report's form and file are read before the report that `replaces` names is looked up, so a 400 comes before a 404 or a 409. `replaces` gets 400 if it's sent twice, or as a file.
 - `replaced_by` is the report that directly replaced this one, even if that has been replaced too. A report leaves out `replaces` and `replaced_by` where it has none.
-- A row's verdict goes by the grants and licensees at the moment that its report is stored, whatever its air date, and then stands. After a late contract or naming, the broadcaster sends the whole file again with `replaces`, or just the rejected rows without it.
+- A row's verdict goes by the grants and licensees at the moment that its report is stored, whatever its air date, and then stands. After a late contract, naming or move, the broadcaster sends the whole file again with `replaces`, or just the rejected rows without it.
 - The downloads put a ' before a name that a spreadsheet would run or change, such as 9-1-1. It has to be taken off before that row is sent again.
 - If several grants cover a row, it's recorded under the broadcaster's own before an open one, and then under the one that was stored first.
 - A breach is a readable row, accepted or rejected, that another broadcaster's exclusive grant covers at the time of the download. It's listed once, under the first such grant that was stored.
