@@ -9,8 +9,10 @@ import server/auth
 import server/config
 import server/http
 import server/members
+import server/rules
 import server/saved_state
 import server/saved_state_disk
+import server/store
 import ./broadcasters
 import ./contracts
 import ./grants
@@ -40,6 +42,14 @@ const store_options = saved_state.Options {
   max_change_bytes: 256 << 20,
 }
 
+// This reads every accepted row, once, at the first start on an earlier build's data. The rows are
+// noted in one change, so a start that's cut short leaves all of them for the next.
+fn note_old_airings() {
+  rows = store.read_state(database.state(), state => state.log.find_unnoted())
+  if rows.is_empty() { return }
+  database.change(rules.no_caller(), (state, _) => state.log.note_airings(rows))
+}
+
 pub fn main() {
   system.private_file_modes()  // so that this machine's other users can't read what it saves
   host = settings.host("HOST") else "127.0.0.1"
@@ -54,6 +64,7 @@ pub fn main() {
   http_config.validate(host)
   with saved_state.Store = saved_state_disk.open(database, store_options) {
     members.add_admin_from_env("ADMIN_NAME", "ADMIN_PASSWORD", database, managers.admin_role)
+    note_old_airings()
     cores.each(config.core_count(port), _ => {
       http.serve(
         host,

@@ -1,5 +1,7 @@
 // The stored reports, with their accepted and rejected rows. Only this module can edit them.
+import time { Date }
 import server/store
+import ./registry { GrantKey }
 import ./usage { JudgedRow, Rejection, Usage, Verdict }
 
 // Who sent a report's file, and when. `replaces` is the id of the report that it corrects. That
@@ -35,11 +37,20 @@ pub ReportIndexes is store.Indexes<Text, Report> {
   }
 }
 
-// The rows are on disk, since they grow with every month.
+// A contract's id, and a line of its term sheet. Unlike a GrantKey, it has no name to upgrade.
+pub type GrantLine = (Text, Int)
+
+// Of the rows that were accepted under a grant, one with the latest air date.
+pub data LastAiring { date: Date, row: RowKey }
+pub type LastAirings = store.Table<GrantLine, LastAiring>
+
+// The rows are on disk, since they grow with every month. `last_airings` saves reading them all to
+// find which days a grant has been used for.
 pub type ReportLog {
   pub readonly reports: store.Table<Text, Report, store.InMemory, ReportIndexes> = store.Table(),
   pub readonly usage: store.Table<RowKey, Usage, store.OnDisk> = store.Table(),
   pub readonly rejections: store.Table<RowKey, Rejection, store.OnDisk> = store.Table(),
+  pub readonly last_airings: LastAirings = store.Table(),
 }
 
 pub ReportLog is store.Tables
@@ -111,6 +122,7 @@ pub fn ReportLog.add(edit self, id: Str, take delivery: Delivery, rows: [JudgedR
     match row.verdict {
       :accepted(used) => {
         @usage.insert((id, row.line), used)
+        note_airing(edit @last_airings, (id, row.line), used)
         accepted += 1
       }
       :rejected(rejection) => {
@@ -123,6 +135,35 @@ pub fn ReportLog.add(edit self, id: Str, take delivery: Delivery, rows: [JudgedR
   report = Report { delivery, rows_read: rows.size, accepted, rejected }
   @reports.insert(id, report)
   report
+}
+
+fn note_airing(edit last_airings: LastAirings, row: RowKey, used: Usage) {
+  grant: GrantLine = (used.grant.1, used.grant.2)
+  date = used.airing.date
+  if last_airings.get(grant) is some(last) and date <= last.date { return }
+  last_airings.put(grant, LastAiring { date, row })
+}
+
+// Returns the last airing that was accepted under a grant, even in a report that's been replaced.
+pub fn ReportLog.last_airing(self, grant: GrantKey) -> LastAiring? {
+  @last_airings.get((grant.1, grant.2))
+}
+
+// Returns the row of each grant's last airing, if an earlier build stored usage without noting any.
+pub fn ReportLog.find_unnoted(self) -> List<RowKey> {
+  if @last_airings.size() > 0 { return [] }
+  var found: LastAirings = store.Table()
+
+  // allow(lost-edit): only the rows' keys are wanted, and `note_airings` saves them.
+  for row in @usage.all() { note_airing(edit found, row.key(), row.value()) }
+  found.all().values().map(last => last.row)
+}
+
+pub fn ReportLog.note_airings(edit self, rows: [RowKey]) {
+  for row in rows {
+    used = @usage.get(row) else panic("accepted rows are never removed")
+    note_airing(edit @last_airings, row, used)
+  }
 }
 
 spec fn counts(report: Report, delivery: Delivery) -> Bool {

@@ -1,4 +1,4 @@
-import ./samples { add_contract, airing, grant, naming, rule_broken_by }
+import ./samples { add_contract, airing, day, grant, naming, rule_broken_by }
 import ./state { Broadcaster, State }
 
 fn delivery(broadcaster: Str = "arte", sha256: Str = "1", replaces: Str? = none) -> Delivery {
@@ -104,4 +104,60 @@ test "the store keeps reports and their rows as they are" {
   expect rule_against(log => log.reports.remove("r")) == rule
   expect rule_against(log => log.usage.remove(("r", 2))) == rule
   expect rule_against(log => log.rejections.remove(("r", 3))) == rule
+}
+
+fn aired_on(date: Str, line: Int, grant_line: Int = 2) -> JudgedRow {
+  used = Usage { airing: airing(date: date), grant: ("night train", "a", grant_line) }
+  JudgedRow { line, verdict: :accepted(used) }
+}
+
+// The dates are out of order, and the report with line 2's latest has been replaced.
+fn log_of_two_grants() -> ReportLog {
+  var log = ReportLog()
+  first = [aired_on("2027-02-01", 2), aired_on("2027-05-01", 3), aired_on("2027-01-01", 4, 3)]
+  _ = log.add("r", delivery(), first)
+  second = [aired_on("2027-03-01", 2), aired_on("2027-01-02", 4, 3), rejected_row()]
+  _ = log.add("s", delivery(sha256: "2", replaces: "r"), second)
+  log
+}
+
+test "each grant's last airing is noted, whatever order they're reported in" {
+  expect log_of_two_grants().last_airings.all().to_list() == [
+    (("a", 2), LastAiring { date: day("2027-05-01"), row: ("r", 3) }),
+    (("a", 3), LastAiring { date: day("2027-01-02"), row: ("s", 4) }),
+  ]
+}
+
+test "the last airings are found again in an earlier build's rows, but only once" {
+  var log = log_of_two_grants()
+  noted = log.last_airings.all().to_list()
+  log.last_airings.clear()
+
+  rows = log.find_unnoted()
+  log.note_airings(rows)
+  expect log.last_airings.all().to_list() == noted
+  expect log.find_unnoted().is_empty() and ReportLog().find_unnoted().is_empty()
+}
+
+test "the store refuses a last airing that's lost, made up or not the last" {
+  rule = "each grant's last accepted airing is noted"
+  stored = LastAiring { date: airing().date, row: ("r", 2) }
+  expect rule_against(log => log.last_airings.remove(("a", 2))) == rule
+  expect rule_against(log => log.last_airings.put(("a", 3), stored)) == rule
+  for made_up in [
+    LastAiring { ..stored, date: day("2027-04-01") },
+    LastAiring { ..stored, row: ("r", 3) },
+  ] {
+    expect rule_against(log => log.last_airings.put(("a", 2), made_up)) == rule
+  }
+
+  expect rule_against(log => {
+    _ = log.add("s", delivery(sha256: "2"), [aired_on("2027-04-01", 2)])
+    log.last_airings.put(("a", 2), stored)
+  }) == rule
+
+  expect rule_against(log => {
+    _ = log.add("s", delivery(sha256: "2"), [aired_on("2027-02-01", 2)])
+    log.last_airings.put(("a", 2), LastAiring { date: day("2027-02-01"), row: ("s", 2) })
+  }) == rule
 }

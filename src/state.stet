@@ -29,7 +29,7 @@ pub State is saved_state.Stored {
     // A new table won't compile until it's listed here.
     State { broadcasters, registry, log } = after
     Registry { contracts, grants, namings } = registry
-    ReportLog { reports, usage, rejections } = log
+    ReportLog { reports, usage, rejections, last_airings } = log
 
     // The other rules look only at new rows, so they rest on this one.
     is_only_added_to = broadcasters.all_old_rows(before.broadcasters, _ => false)
@@ -73,6 +73,21 @@ pub State is saved_state.Stored {
 
     kept_is_covered = tx.keeps_rule("a stored grant covers all accepted usage", is_covered)
     proved require kept_is_covered
+
+    is_last_noted = usage.all_changes(before.log.usage, (_, _, new) => {
+      new is some(used)
+        and log.last_airing(used.grant) is some(last)
+        and used.airing.date <= last.date
+    })
+      and last_airings.all_changes(before.log.last_airings, (grant, was, new) => {
+        last = new else return false
+        used = usage.get(last.row) else return false
+        (used.grant.1, used.grant.2) == grant
+          and used.airing.date == last.date
+          and (was?.date else last.date) <= last.date
+      })
+
+    tx.guard_rule("each grant's last accepted airing is noted", is_last_noted)
 
     // A later naming doesn't break this, since earlier verdicts stand.
     is_entitled = usage.all_changes(before.log.usage, ((id, _), _, new) => {
