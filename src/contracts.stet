@@ -1,14 +1,16 @@
-// The routes for signed contracts, their term sheets and their licensees.
+// The routes for signed contracts, their term sheets, their licensees and their grants' ends.
 import error
 import json { Json }
 import multipart
 import streams
+import time { Date }
 import server/attachments
 import server/http { Request, Response, SignedIn }
 import server/saved_state { Tx }
 import server/verbs { Verbs }
 import ./grants { GrantView }
-import ./registry { Collision, Contract, Hashes, Naming, Registry, try_adding }
+import ./registry { Collision, Contract, GrantKey, Hashes, Naming, Registry, try_adding }
+import ./report_log { LastAiring }
 import ./state { State, database }
 import ./term_sheet
 import ./uploads
@@ -19,9 +21,13 @@ const max_upload_bytes = 50 << 20
 const unsaved_id = "unsaved"
 
 pub fn add_routes(edit router: http.Router<Text>) {
-  // Each new grant is compared with all the others for its title, which can take seconds.
+  // Each new or longer grant is compared with all the others for its title, which can take seconds.
   large = http.Options { max_body: max_upload_bytes, time_limit: 10m, cpu: 30s, memory: 1 << 30 }
   router.with(large, group => group.write("POST /contracts", upload))
+  router.with(http.Options { cpu: 30s }, group => {
+    group.write("PUT /contracts/:id/grants/:line/end", set_end)
+  })
+
   router.write("PUT /contracts/:id/licensee", set_licensee)
   router.read("GET /contracts/:id", show)
   router.stream("GET /contracts/:id/document", download)
@@ -84,8 +90,8 @@ fn upload(manager: SignedIn<Text>, request: Request, form: multipart.Form) -> Re
   // The write saves nothing, but checks that the manager hasn't been disabled since they began.
   if known_refusal is some(reply) { return database.write(request, manager, (_, _) => reply) }
 
-  // A rival contract or a naming may still be stored first. The library then deletes the document
-  // again.
+  // A rival contract, a naming or a move may still be stored first. The library then deletes the
+  // document again.
   var sent: Size = 0
   attachments.create(
     manager,
@@ -172,6 +178,49 @@ fn check_licensee(state: State, licensee: Str) {
   if not state.broadcasters.has(licensee) {
     fail error.bad_request("the licensee must be a broadcaster's id", code: "unknown_licensee")
   }
+}
+
+data NewEnd is Json { end: Date }
+
+fn set_end(manager: SignedIn<Text>, request: Request, id: Str, line: Int, new: NewEnd) -> Response {
+  database.write(request, manager, (state, tx) => {
+    (key, grant) = error.found(state.registry.grants_in(id).first_where(((at, _)) => at.2 == line))
+    if new.end <= grant.window.start {
+      fail error.bad_request("the end must be after the grant's start")
+    }
+
+    if state.log.airing_left_out(key, new.end) is some(last) { return usage_refusal(last) }
+    if state.registry.move_end(key, new.end, tx.user_id, tx.now) is some(other) {
+      return move_refusal(line, other)
+    }
+
+    http.json_of(200, view(state.registry, id))
+  })
+}
+
+fn move_refusal(line: Int, other: GrantKey) -> Response {
+  collisions = [CollisionView { line, with_contract: other.1, with_line: other.2 }]
+  message = "nothing was changed, because the added days would share exclusive rights"
+  http.json(409, json.encode(Refusal { error: "collision", message, collisions }))
+}
+
+data UsageRefusal is Json {
+  error: Text,
+  message: Text,
+  air_date: Date,
+  report: Text,
+  report_line: Int,
+}
+
+fn usage_refusal(last: LastAiring) -> Response {
+  message = "nothing was changed, because the end must be after the grant's last accepted airing"
+  http.json(409, json.encode(UsageRefusal {
+    error: "accepted_usage",
+    message,
+    air_date: last.date,
+    report: last.row.0,
+    report_line: last.row.1,
+  }))
 }
 
 fn show(_manager: SignedIn<Text>, request: Request, id: Str) -> ContractView {

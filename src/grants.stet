@@ -7,12 +7,15 @@ import ./broadcasters
 import ./names
 import ./paging { PageSize, usual_page_size }
 import ./registry { GrantKey }
-import ./rights { Grant }
+import ./rights { Grant, Move }
 import ./state { database }
 
 pub fn add_routes(edit router: http.Router<Text>) { router.read("GET /grants", search) }
 
-// `line` is where the contract's term sheet gives the grant. An open contract's has no `licensee`.
+pub data MoveView is Json { from: Date, to: Date, changed_by: Text, changed_at: Moment }
+
+// `line` is where the contract's term sheet gives the grant. An open contract's has no `licensee`,
+// and one whose end has never moved has no `end_history`.
 pub data GrantView is Json {
   contract: Text,
   line: Int,
@@ -23,10 +26,16 @@ pub data GrantView is Json {
   end: Date,
   exclusive: Bool,
   licensee: Text?,
+  end_history: List<MoveView>?,
 }
 
 pub fn view(key: GrantKey, grant: Grant, licensee: Text?) -> GrantView {
   (_, contract, line) = key
+  moves = grant.end_history.map(move => {
+    Move { from, to, changed_by, changed_at } = move
+    MoveView { from, to, changed_by, changed_at }
+  })
+
   GrantView {
     contract,
     line,
@@ -37,6 +46,7 @@ pub fn view(key: GrantKey, grant: Grant, licensee: Text?) -> GrantView {
     end: grant.window.end,
     exclusive: grant.is_exclusive,
     licensee,
+    end_history: if moves.is_empty() { none } else { moves },
   }
 }
 

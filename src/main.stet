@@ -57,7 +57,7 @@ pub fn main() {
   http_config = http.Config {
     max_body: 65_536,
     staff_role: managers.admin_role,
-    logged_params: ["id", "key_id"],
+    logged_params: ["id", "key_id", "line"],
   }
 
   // Check the settings first, since opening the data may upgrade it, and that can't be undone.

@@ -1,8 +1,9 @@
 // The stored contracts, with their grants and licensees. Only this module can edit them.
+import time { Date }
 import server/attachments
 import server/store
 import ./names
-import ./rights { Grant }
+import ./rights { Grant, Move, Window }
 import ./term_sheet { Term }
 
 pub data Contract {
@@ -184,6 +185,25 @@ pub fn find_collision(grants: Grants, key: GrantKey, grant: Grant) -> GrantKey? 
     if grant.collides_with(row.value().value) and row.key() != key { return row.key() }
   }
 
+  none
+}
+
+// Gives the grant at `key` a new end, unless it returns a grant that the added days collide with.
+// Its other days aren't compared, since two grants that an earlier build stored may share those.
+// `end` has to be after its start.
+pub fn Registry.move_end(edit self, key: GrantKey, end: Date, by: Str, now: Moment) -> GrantKey? {
+  was = @grants.get(key) else panic("only a stored grant's end is moved")
+  if end == was.window.end { return none }
+
+  var moved = copy was.value
+  moved.window = Window { start: was.window.start, end }
+  moved.end_history.push(Move { from: was.window.end, to: end, changed_by: by, changed_at: now })
+  if moved.added_since(was.window.end) is some(added)
+      and find_collision(@grants, key, added) is some(other) {
+    return other
+  }
+
+  @grants.put(key, Frozen.of(moved))
   none
 }
 

@@ -1,4 +1,4 @@
-import ./samples { add_contract, contract, grant, naming, rule_broken_by }
+import ./samples { add_contract, contract, day, grant, naming, rule_broken_by }
 import ./state { Broadcaster, State }
 
 test "a contract is stored with its grants" {
@@ -56,11 +56,63 @@ test "the store refuses a grant that has no contract" {
     == "a grant has its signed contract"
 }
 
+const night_train: GrantKey = ("night train", "a", 2)
+const only_moves = "a grant changes only by a move of its end, which is recorded"
+
 test "the store keeps contracts and grants as they are" {
-  rule = "what's stored is never changed or removed"
-  expect rule_against(it => it.contracts.remove("a")) == rule
-  expect rule_against(it => it.grants.remove(("night train", "a", 2))) == rule
-  expect rule_against(it => it.grants.put(("night train", "a", 2), Frozen.of(grant()))) == rule
+  expect rule_against(it => it.contracts.remove("a")) == "what's stored is never changed or removed"
+  expect rule_against(it => it.grants.remove(night_train)) == only_moves
+  expect rule_against(it => it.grants.put(night_train, Frozen.of(grant()))) == only_moves
+}
+
+fn move(from: Str, to: Str) -> Move {
+  Move { from: day(from), to: day(to), changed_by: "ann", changed_at: Moment.epoch() }
+}
+
+// Returns the rule that refuses `new` in place of a grant whose end went from July to August.
+fn rule_against_replacing(new: Grant, end_history: [Move]) -> Text? {
+  var before = State {}
+  later = grant(start: "2027-11-01", end: "2028-01-01", is_exclusive: true)
+  _ = add_contract(edit before.registry, "a", [grant(), later])
+  _ = before.registry.move_end(night_train, day("2027-08-01"), "ann", Moment.epoch())
+  rule_broken_by(before, after => {
+    after.registry.grants.put(night_train, Frozen.of(Grant { ..new, end_history }))
+  })
+}
+
+test "the store refuses a move that changes another term, or loses an end" {
+  end = "2027-09-01"
+  (first, second) = (move("2027-07-01", "2027-08-01"), move("2027-08-01", end))
+  expect rule_against_replacing(grant(end: end), [first, second]) is none
+
+  others = [
+    grant("NIGHT TRAIN", end: end),
+    grant(territories: "FR", end: end),
+    grant(media: "tv", end: end),
+    grant(start: "2027-01-02", end: end),
+    grant(end: end, is_exclusive: true),
+    grant(end: "2027-09-02"),
+  ]
+
+  for other in others {
+    expect rule_against_replacing(other, [first, second]) == only_moves
+  }
+
+  histories: List<List<Move>> = [[], [first], [second], [first, move("2027-07-01", end)]]
+  for history in histories {
+    expect rule_against_replacing(grant(end: end), history) == only_moves
+  }
+}
+
+test "the store refuses a move that skipped the check for collisions" {
+  broken = ["2027-11-01", "2027-11-02"].map(end => {
+    rule_against_replacing(grant(end: end), [
+      move("2027-07-01", "2027-08-01"),
+      move("2027-08-01", end),
+    ])
+  })
+
+  expect broken[0] is none and broken[1] == "exclusive rights are never shared"
 }
 
 test "the store keeps earlier namings as they are" {

@@ -149,6 +149,12 @@ pub fn ReportLog.last_airing(self, grant: GrantKey) -> LastAiring? {
   @last_airings.get((grant.1, grant.2))
 }
 
+// Returns that airing if the grant would no longer cover it, were it to end on `end`.
+pub fn ReportLog.airing_left_out(self, grant: GrantKey, end: Date) -> LastAiring? {
+  last = try @last_airing(grant)
+  if last.date < end { none } else { last }
+}
+
 // Returns the row of each grant's last airing, if an earlier build stored usage without noting any.
 pub fn ReportLog.find_unnoted(self) -> List<RowKey> {
   if @last_airings.size() > 0 { return [] }

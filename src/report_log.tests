@@ -161,3 +161,14 @@ test "the store refuses a last airing that's lost, made up or not the last" {
     log.last_airings.put(("a", 2), LastAiring { date: day("2027-02-01"), row: ("s", 2) })
   }) == rule
 }
+
+test "the store refuses a move that leaves an accepted airing uncovered" {
+  var before = State {}
+  _ = add_contract(edit before.registry, "a", [grant()])
+  _ = before.log.add("r", delivery(), [aired_on("2027-03-15", 2)])
+  broken = ["2027-03-16", "2027-03-15"].map(end => rule_broken_by(before, after => {
+    _ = after.registry.move_end(covered().grant, day(end), "ann", Moment.epoch())
+  }))
+
+  expect broken[0] is none and broken[1] == "a stored grant covers all accepted usage"
+}

@@ -5,7 +5,18 @@ import ./names { Name, Names }
 // The days from `start` up to `end`, which isn't one of them.
 pub data Window { start: Date, end: Date } where start < end
 
-pub data Grant { title: Name, territories: Names, media: Names, window: Window, is_exclusive: Bool }
+// A manager's change to a grant's end.
+pub data Move { from: Date, to: Date, changed_by: Text, changed_at: Moment }
+
+// `end_history` has the oldest move first.
+pub data Grant {
+  title: Name,
+  territories: Names,
+  media: Names,
+  window: Window,
+  is_exclusive: Bool,
+  end_history: List<Move> = [],
+}
 
 // One use of a title, as a row of a report gives it.
 pub data Airing { title: Name, territory: Name, medium: Name, date: Date }
@@ -42,6 +53,23 @@ pub fn Grant.collides_with(self, other: Grant) -> Bool {
     and @title.key == other.title.key
     and @media.overlaps(other.media)
     and @territories.overlaps(other.territories)
+}
+
+// Returns the same rights for just the days that have been added since the grant ended on
+// `old_end`.
+pub fn Grant.added_since(self, old_end: Date) -> Grant? {
+  if @window.end <= old_end { return none }
+  Grant { ..self, window: Window { start: old_end, end: @window.end } }
+}
+
+// Whether this is `was` with another end, that one move added to its history, and no other change.
+pub fn Grant.is_one_move_from(self, was: Grant) -> Bool {
+  move = @end_history.last() else return false
+  move.from == was.window.end
+    and move.to == @window.end
+    and move.from != move.to
+    and @window.start == was.window.start
+    and self == Grant { ..was, window: @window, end_history: was.end_history + [move] }
 }
 
 // Whoever holds an exclusive grant never finds that another grant licenses one of their airings.

@@ -38,6 +38,10 @@ pub fn put_licensee(client: TestClient, contract: Str, licensee: Str) -> Reply {
   client.put("/contracts/{contract}/licensee", json.object().put("licensee", licensee).finish())
 }
 
+pub fn put_end(client: TestClient, contract: Str, line: Int, end: Str) -> Reply {
+  client.put("/contracts/{contract}/grants/{line}/end", json.object().put("end", end).finish())
+}
+
 // Returns the new broadcaster's id.
 pub fn add_broadcaster(manager: TestClient, name: Str) -> Text {
   manager.post("/broadcasters", json.object().put("name", name).finish()).text_at("id")

@@ -31,10 +31,9 @@ pub State is saved_state.Stored {
     Registry { contracts, grants, namings } = registry
     ReportLog { reports, usage, rejections, last_airings } = log
 
-    // The other rules look only at new rows, so they rest on this one.
+    // The other rules look only at new rows and moved ends, so they rest on these two.
     is_only_added_to = broadcasters.all_old_rows(before.broadcasters, _ => false)
       and contracts.all_old_rows(before.registry.contracts, _ => false)
-      and grants.all_old_rows(before.registry.grants, _ => false)
       and namings.all_old_rows(before.registry.namings, _ => false)
       and reports.all_old_rows(before.log.reports, _ => false)
       and usage.all_old_rows(before.log.usage, _ => false)
@@ -42,6 +41,15 @@ pub State is saved_state.Stored {
     kept_only_added_to =
       tx.keeps_rule("what's stored is never changed or removed", is_only_added_to)
     proved require kept_only_added_to
+
+    only_end_moves = grants.all_changes(before.registry.grants, (_, was, new) => {
+      earlier = was else return true
+      new is some(grant) and grant.is_one_move_from(earlier.value)
+    })
+
+    kept_only_end_moves =
+      tx.keeps_rule("a grant changes only by a move of its end, which is recorded", only_end_moves)
+    proved require kept_only_end_moves
 
     has_contract = grants.all_changes(before.registry.grants, (key, _, _) => contracts.has(key.1))
     kept_has_contract = tx.keeps_rule("a grant has its signed contract", has_contract)
@@ -59,10 +67,14 @@ pub State is saved_state.Stored {
       tx.keeps_rule("a naming adds a stored broadcaster to a contract's history", extends_history)
     proved require kept_extends_history
 
-    no_collision = grants.all_changes(before.registry.grants, (key, _, new) => {
-      new is some(grant)
-        and key.0 == grant.title.key
-        and find_collision(grants, key, grant.value) is none
+    no_collision = grants.all_changes(before.registry.grants, (key, was, new) => {
+      grant = new else return false
+      if was is some(earlier) {
+        added = grant.added_since(earlier.window.end) else return true
+        return find_collision(grants, key, added) is none
+      }
+
+      key.0 == grant.title.key and find_collision(grants, key, grant.value) is none
     })
 
     tx.guard_rule("exclusive rights are never shared", no_collision)
@@ -70,6 +82,9 @@ pub State is saved_state.Stored {
     is_covered = usage.all_changes(before.log.usage, (_, _, new) => {
       new is some(used) and grants.get(used.grant) is some(grant) and grant.covers(used.airing)
     })
+      and grants.all_changes(before.registry.grants, (key, was, new) => {
+        was is none or (new is some(grant) and log.airing_left_out(key, grant.window.end) is none)
+      })
 
     kept_is_covered = tx.keeps_rule("a stored grant covers all accepted usage", is_covered)
     proved require kept_is_covered
