@@ -1,18 +1,9 @@
 // Moves grants' ends through the real server.
 import json
-import server/scenarios { Reply, TestClient, kill, move_clock, start, wait }
+import server/scenarios { TestClient, kill, move_clock, start, wait }
 import ./scenes {
-  add_broadcaster, add_manager, add_script, log_in, put_end, send_contract, send_report,
+  add_broadcaster, add_manager, add_script, log_in, moves_in, put_end, send_contract, send_report,
   with_one_grant, with_server,
-}
-
-// Returns each of a grant's moves as its two dates.
-fn moves_in(reply: Reply, grant: Int = 0) -> List<Text> {
-  if not reply.json_at("grants.{grant}").contains("end_history") { return [] }
-  path = "grants.{grant}.end_history"
-  List.filled_by(reply.int_at("{path}.size"), i => {
-    "{reply.text_at("{path}.{i}.from")} {reply.text_at("{path}.{i}.to")}"
-  })
 }
 
 // Gives `scene` the contract's id too.

@@ -5,8 +5,8 @@ import server/access_test { Customer }
 import server/request_search
 import server/scenarios { Reply, TestClient, anonymous, as_user, fill_in_path, served_routes }
 import ./scenes {
-  add_broadcaster, add_manager, add_script, log_in, put_licensee, send_contract, send_report,
-  with_one_grant, with_server,
+  add_broadcaster, add_manager, add_script, log_in, put_end, put_licensee, send_contract,
+  send_report, with_one_grant, with_server,
 }
 
 // This finds the routes by itself, including any that's added later.
@@ -39,6 +39,7 @@ fn set_up(name: Str) -> Customer {
   (script, _) = add_script(manager, broadcaster)
   contract = send_contract(manager, name, ["{name},FR,tv,2027-01-01,2028-01-01,yes"])
   _ = put_licensee(manager, contract.text_at("id"), broadcaster)
+  _ = put_end(manager, contract.text_at("id"), 2, "2027-12-01")
   _ = send_report(script, ["{name},FR,tv,2027-03-01", "{name},DE,tv,2027-03-01"])
   Customer { people: [admin, manager, script] }
 }

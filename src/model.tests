@@ -20,8 +20,15 @@ pub data Deal {
 }
 
 // A deal, and where a contract gives it. A list of these is in the order that they were stored.
-// `licensee` is one of two broadcasters.
-pub data Signed { deal: Deal, contract: Text, line: Int, licensee: Pick? = none }
+// `licensee` is one of two broadcasters. `deal` has the present end, and `old_ends` the earlier
+// ones.
+pub data Signed {
+  deal: Deal,
+  contract: Text,
+  line: Int,
+  licensee: Pick? = none,
+  old_ends: List<Int> = [],
+}
 
 // An accepted row has its grant's contract and line, and a rejected one has its reason's code.
 pub type Outcome = accepted(contract: Text, line: Int) | rejected(Text)
@@ -56,6 +63,19 @@ pub fn has_shared_exclusive_right(deals: [Deal]) -> Bool {
 
 pub fn signed_in(contract: Str, deals: [Deal]) -> List<Signed> {
   List.filled_by(deals.size, i => Signed { deal: deals[i], contract, line: i + 2 })
+}
+
+pub fn Deal.end(self) -> Int { @start + @days }
+
+pub fn Signed.lasting(self, days: Length) -> Signed {
+  if days == @deal.days { return self }
+  Signed { ..self, deal: Deal { ..@deal, days }, old_ends: @old_ends + [@deal.end()] }
+}
+
+// Returns each move as its two dates.
+pub fn Signed.moves(self) -> List<Text> {
+  ends = @old_ends + [@deal.end()]
+  List.filled_by(@old_ends.size, i => "2027-03-0{ends[i]} 2027-03-0{ends[i + 1]}")
 }
 
 fn Signed.gives(self, aired: Aired) -> Bool {

@@ -2,9 +2,10 @@
 import csv
 import json
 import server/scenarios { Reply, TestClient, power_loss, start }
-import ./model { Aired, Deal, Outcome, Pick, Signed }
+import ./model { Aired, Deal, Length, Outcome, Pick, Signed }
 import ./scenes {
-  add_broadcaster, add_script, log_in, put_licensee, send_contract, send_report_file, with_server,
+  add_broadcaster, add_script, log_in, moves_in, put_end, put_licensee, send_contract,
+  send_report_file, with_server,
 }
 
 // Each is a row that can't be read. A "?" is sent as a byte that isn't UTF-8.
@@ -35,6 +36,7 @@ table reason_for(code: Str) -> Str {
 }
 
 type Line = aired(Aired) | unreadable(Unreadable) | blank
+type Days = Int where 0 <= it <= 3
 type MoreDeals = List<Deal> where it.size <= 2
 type Lines = List<Line> where it.size <= 8
 
@@ -43,6 +45,7 @@ type Action =
   | contract(document: Pick, first: Deal, more: MoreDeals, licensee: Pick?)
   | same_terms(document: Pick, licensee: Pick?)
   | name(back: Back, licensee: Pick)
+  | move(back: Back, days: Days)
   | report(by: Pick, lines: Lines)
   | same_report(by: Pick)
   | power_loss
@@ -128,6 +131,46 @@ fn Office.name(edit self, back: Back, licensee: Pick) {
   if at >= 0 { @record_contract(at, licensee, reply) }
 }
 
+// Moves a grant's end to `days` after its start.
+fn Office.move(edit self, back: Back, days: Days) {
+  at = @grants.size - 1 - back
+  was = copy @grants.get(at) else {
+    expect put_end(@manager, @contracts.last()?.id else "nothing", 9, "2027-03-09").status() == 404
+    return
+  }
+
+  reply = put_end(@manager, was.contract, was.line, "2027-03-0{was.deal.start + days}")
+  moved = was.lasting(Length.of(days) else {
+    expect reply.status() == 400
+    return
+  })
+
+  others = @grants.filter(it => it != was)
+  if model.has_shared_exclusive_right(others.map(it => it.deal) + [moved.deal]) {
+    return check_refusal(reply, [moved], others)
+  }
+
+  if @days_aired_under(was).max() is some(last) and last >= "2027-03-0{moved.deal.end()}" {
+    check_conflict(reply, "accepted_usage", "air_date", last)
+    named = ["{reply.int_at("report_line")}", last, was.contract, "{was.line}"]
+    expect @cells_in("/reports/{reply.text_at("report")}/accepted.csv")
+      .any(cells => cells[..1] + cells[4..] == named)
+    return
+  }
+
+  expect reply.status() == 200
+  @grants[at] = moved
+  contract = @contracts.find_where(it => it.id == was.contract) else panic("it was stored")
+  @record_contract(contract, none, reply)
+}
+
+fn Office.days_aired_under(self, grant: Signed) -> List<Text> {
+  @reports
+    .flat_map(sent => sent.sheets.accepted)
+    .filter(cells => cells[5] == grant.contract and cells[6] == "{grant.line}")
+    .map(cells => copy cells[4])
+}
+
 // Notes any licensee that was sent for a contract, and checks the reply that shows that contract.
 fn Office.record_contract(edit self, at: Int, named: Pick?, reply: Reply) {
   if named is some(new) and @contracts[at].history.last() != new {
@@ -179,6 +222,7 @@ fn Office.check_grants(self, reply: Reply, expected: [Signed]) {
   })
 
   expect shown == expected.map(it => (it.contract, it.line, it.deal.row(), @id_of(it.licensee)))
+  for index, signed in expected { expect moves_in(reply, index) == signed.moves() }
 }
 
 fn Office.send_report(edit self, by: Pick, lines: [Line], replaces: Text? = none) {
@@ -303,6 +347,12 @@ fn Office.audit(self) {
   counted = listed.filter(sent => not sent.sheets.accepted.is_empty())
   expect counted.all(sent => counted.count(it => it.by == sent.by and it.lines == sent.lines) == 1)
 
+  // Nor may any moves leave an accepted airing outside its grant, or a right sold twice.
+  expect not model.has_shared_exclusive_right(@grants.map(it => it.deal))
+  for signed in @grants {
+    expect @days_aired_under(signed).all(day => day < "2027-03-0{signed.deal.end()}")
+  }
+
   for sent in @reports {
     expect @manager.get("/reports/{sent.id}").body == sent.shown()
     expect @cells_in("/reports/{sent.id}/accepted.csv") == sent.sheets.accepted
@@ -337,6 +387,7 @@ test "the server answers as the model does" (actions: Actions) with scenarios {
           office.send_contract(document, last_deals, licensee)
         }
         :name(back, licensee) => office.name(back, licensee)
+        :move(back, days) => office.move(back, days)
         :report(by, lines) => {
           last_lines = lines
           office.send_report(by, lines)
@@ -373,8 +424,8 @@ fn exclusive_deal(title: Pick) -> Deal {
   Deal { title, territories: :both, media: :both, start: 1, days: 1, is_exclusive: true }
 }
 
-// Counts from the newest contract, or the newest report of anyone's. Past the oldest, it stands for
-// an unknown id.
+// Counts from the newest contract or grant, or the newest report of anyone's. Past the oldest, it
+// stands for an unknown id.
 type Back = Int where 0 <= it <= 3
 
 type Correction =
@@ -412,6 +463,48 @@ test "reports are replaced as the model replaces them" (steps: Corrections) with
     office.send_contract(0, [exclusive_deal(0)])
     for films in Films.all { office.send_report(0, films.lines()) }
     for step in steps { office.correct(step) }
+    office.audit()
+  })
+}
+
+// All of these are about one title, so that moves often meet other grants and accepted airings.
+type Dealing =
+  | move(back: Back, days: Days)
+  | air(by: Pick, day: model.Day, replaces_last: Bool)
+  | sell(start: model.Day, is_exclusive: Bool, licensee: Pick?)
+  | power_loss
+
+type Dealings = List<Dealing> where it.size <= 24
+
+test "ends are moved as the model moves them" (steps: Dealings) with scenarios {
+  set_time_limit(5m)
+  with_server(() => {
+    var office = Office.open()
+    first = Deal { ..exclusive_deal(0), days: 2 }
+    office.send_contract(0, [first, Deal { ..first, start: 3, is_exclusive: false }], 0)
+    for step in steps {
+      match step {
+        :move(back, days) => office.move(back, days)
+        :air(by, day, replaces_last) => {
+          replaces = if replaces_last { copy office.reports.last()?.id } else { none }
+          office.send_report(
+            by,
+            [:aired(Aired { title: 0, territory: 0, medium: 0, day })],
+            replaces,
+          )
+        }
+        :sell(start, is_exclusive, licensee) => {
+          office.send_contract(1, [Deal { ..exclusive_deal(0), start, is_exclusive }], licensee)
+        }
+        :power_loss => {
+          power_loss()
+          start([])
+        }
+      }
+    }
+
+    for by in 0..2 { office.send_report(by, every_airing()) }
+    for back in 0..4 { office.move(back, 1) }
     office.audit()
   })
 }

@@ -42,6 +42,15 @@ pub fn put_end(client: TestClient, contract: Str, line: Int, end: Str) -> Reply 
   client.put("/contracts/{contract}/grants/{line}/end", json.object().put("end", end).finish())
 }
 
+// Returns each of a grant's moves as its two dates.
+pub fn moves_in(reply: Reply, grant: Int = 0) -> List<Text> {
+  if not reply.json_at("grants.{grant}").contains("end_history") { return [] }
+  path = "grants.{grant}.end_history"
+  List.filled_by(reply.int_at("{path}.size"), i => {
+    "{reply.text_at("{path}.{i}.from")} {reply.text_at("{path}.{i}.to")}"
+  })
+}
+
 // Returns the new broadcaster's id.
 pub fn add_broadcaster(manager: TestClient, name: Str) -> Text {
   manager.post("/broadcasters", json.object().put("name", name).finish()).text_at("id")
