@@ -1,5 +1,6 @@
 // Moves grants' ends through the real server.
 import json
+import tasks
 import server/scenarios { Reply, TestClient, kill, move_clock, start, wait }
 import ./scenes {
   add_broadcaster, add_manager, add_script, log_in, moves_in, put_end, send_contract, send_report,
@@ -91,6 +92,88 @@ test "an earlier end can't leave out an accepted airing, even of a replaced repo
     expect put_end(admin, id, 2, "2027-01-01").status() == 400
     expect admin.get("/contracts/{id}").body == stored
     expect moves_in(put_end(admin, id, 2, "2027-05-02")) == ["2027-07-01 2027-05-02"]
+  })
+}
+
+test "whatever fails, moves that arrive together are each kept once" with scenarios {
+  set_time_limit(5m)
+  with_night_train((admin, _, id) => {
+    (signed, early, late) = ("2027-07-01", "2027-03-01", "2027-10-01")
+    sent = [early, late, late]
+    replies = simulate(() => tasks.map_index(3, n => put_end(admin, id, 2, sent[n])))
+
+    stored = admin.get("/contracts/{id}")
+    history = moves_in(stored)
+    possible: List<List<Str>> = [
+      [],
+      [early],
+      [late],
+      [early, late],
+      [late, early],
+      [late, early, late],
+    ]
+    expect possible.any(moved_to => {
+      ends = [signed] + moved_to
+      history == List.filled_by(moved_to.size, i => "{ends[i]} {ends[i + 1]}")
+        and ends.last() == stored.text_at("grants.0.end")
+    })
+
+    for n, reply in replies {
+      if reply.end is not :status(200) { continue }
+      by_then = moves_in(reply)
+      expect reply.text_at("grants.0.end") == sent[n]
+        and history.first_items(by_then.size) == by_then
+    }
+  })
+}
+
+test "when a later end and a contract want the same days, only one gets them" with scenarios {
+  with_night_train((admin, _, id) => {
+    // The contract has its document to save first, so without a delay the move always wins.
+    delay = Duration.from_ms(each(0..12))
+    (moved, sold) = simulate(
+      only: [],
+      () => tasks.all(
+        () => {
+          _ = tasks.sleep(delay)
+          put_end(admin, id, 2, "2027-10-01")
+        },
+        () => send_contract(admin, "rival", ["Night Train,FR,tv,2027-09-30,2028-01-01,no"]),
+      ),
+    )
+
+    found = admin.get("/grants")
+    expect (moved.status(), sold.status(), found.int_at("grants.size"), moves_in(found).size) is (
+      200,
+      409,
+      1,
+      1,
+    ) | (409, 201, 2, 0)
+  })
+}
+
+test "a report that arrives with a move goes by the end that it's stored under" with scenarios {
+  with_night_train((admin, script, id) => {
+    (end, date) = each(("2027-04-01", "2027-05-01"), ("2027-10-01", "2027-08-01"))
+    (sending_time, delay) = each((0s, 0s), (10s, 5s), (0s, 5s))
+    (report, (moved, was_stored_by_then)) = simulate(
+      only: [],
+      () => tasks.all(
+        () => send_report(script.with_slow_body(sending_time), ["Night Train,FR,tv,{date}"]),
+        () => {
+          _ = tasks.sleep(delay)
+          (put_end(admin, id, 2, end), admin.get("/reports").int_at("reports.size") == 1)
+        },
+      ),
+    )
+
+    expect report.status() == 201
+    is_accepted = report.int_at("accepted") == 1
+    if date < end {
+      expect moved.status() == 200 and (is_accepted or was_stored_by_then)
+    } else {
+      expect moved.status() == if is_accepted { 409 } else { 200 }
+    }
   })
 }
 

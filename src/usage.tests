@@ -1,4 +1,4 @@
-import ./samples { add_contract, airing, grant, naming }
+import ./samples { add_contract, airing, day, grant, naming }
 
 // Night Train is on French TV in the first half of 2027, and in German cinemas in the second.
 fn sample_registry() -> Registry {
@@ -98,4 +98,16 @@ test "whatever is named meanwhile, confirmed verdicts are those of a fresh judgm
   _ = add_contract(edit registry, "c", [grant(each("Day Boat", "Unaired"))])
   registry.name_licensee(each("a", "b", "c"), naming(each("arte", "zdf")))
   expect draft.confirm(registry, "arte").value == draft_of(registry, aired).rows.value
+}
+
+test "if an end is moved meanwhile, confirmed verdicts go by the new one" {
+  aired = [airing(date: "2027-02-01"), airing(date: "2027-05-01"), airing(date: "2027-08-01")]
+  var registry = sample_registry()
+  draft = draft_of(registry, aired)
+  (end, accepted) = each(("2027-05-01", 1), ("2027-08-02", 3))
+  _ = registry.move_end(("night train", "a", 2), day(end), "ann", Moment.epoch())
+
+  confirmed = draft.confirm(registry, "arte")
+  expect confirmed.value == draft_of(registry, aired).rows.value
+  expect confirmed.value.count(row => row.verdict is :accepted(_)) == accepted
 }
