@@ -50,6 +50,7 @@ term_sheet 1 >one_title.csv
 call 201 "$manager" /contracts -F contract=@signed.pdf -F terms=@library.csv
 contract=$(field id)
 call 201 "$manager" /contracts -F contract=@small.pdf -F terms=@one_title.csv -F "licensee=$rival"
+one_title=$(field id)
 call 409 "$manager" /contracts -F contract=@small.pdf -F terms=@library.csv
 same "$(count with_contract)" 5000
 
@@ -94,6 +95,16 @@ call 200 "$manager" "/reports/$in_time/accepted.csv"
 same "$(count "$contract")" 100000
 call 200 "$manager" "/reports/$late/rejected.csv"
 same "$(count outside_window)" 100000
+
+# Usage: move_end STATUS CONTRACT END. Moves the last of the contract's 5,000 grants.
+move_end() {
+  call "$1" "$manager" "/contracts/$2/grants/5001/end" -X PUT -H 'Content-Type: application/json' -d "{\"end\":\"$3\"}"
+}
+
+move_end 409 "$contract" 2027-12-31
+move_end 200 "$one_title" 2029-01-01
+same "$(count '"line"')" 5000
+same "$(count end_history)" 1
 
 # Once the contract is a rival's, every row under it is a breach, whatever its verdict.
 call 200 "$manager" "/contracts/$contract/licensee" -X PUT -H 'Content-Type: application/json' -d "{\"licensee\":\"$rival\"}"

@@ -27,11 +27,11 @@ contract() {
   call "$1" "$manager" /contracts -F "contract=@$0" -F terms=@terms.csv
 }
 
-# A contract now shows its history of licensees too, which is empty.
+# A contract from before licensees now shows its history of those too, which is empty.
 check_old_replies() {
   for saved in "$old"/replies/*; do
     call 200 "$manager" "/$(basename "$saved" | tr + /)"
-    sed 's/,"grants":/,"licensee_history":[]&/' "$saved" | cmp reply -
+    sed '/"licensee_history"/!s/,"grants":/,"licensee_history":[]&/' "$saved" | cmp reply -
   done
 }
 
@@ -49,6 +49,11 @@ open_store() {
 # Usage: name_licensee CONTRACT BROADCASTER
 name_licensee() {
   call 200 "$manager" "/contracts/$1/licensee" -X PUT -H 'Content-Type: application/json' -d "{\"licensee\":\"$2\"}"
+}
+
+# Usage: move_end STATUS CONTRACT LINE END
+move_end() {
+  call "$1" "$manager" "/contracts/$2/grants/$3/end" -X PUT -H 'Content-Type: application/json' -d "{\"end\":\"$4\"}"
 }
 
 # Usage: breaches REPORT ROWS
@@ -101,6 +106,20 @@ for id in 06647c840e31c867fded01ef876ea058 06647c840df3494f8b7384c7a961dfc0; do
   breaches "$report" "2,Ocean’s Eleven,FR,tv,2027-03-01,accepted,$id,2,$zdf,ZDF"
 done
 
+# Either of those grants can be moved, unless that gives them another day to share.
+first=06647c840df3494f8b7384c7a961dfc0 second=06647c840e31c867fded01ef876ea058
+move_end 200 $first 2 2028-06-01
+move_end 200 $second 2 2028-01-01
+move_end 409 $second 2 2028-01-02
+same "$(field with_contract)" $first
+move_end 200 $first 2 2027-06-01
+move_end 200 $second 2 2028-01-02
+move_end 409 $first 2 2027-06-02
+
+# The old report's airing is found, though its grant's key has been upgraded since.
+move_end 409 $second 2 2027-03-01
+same "$(field error) $(field report)" "accepted_usage $report"
+
 kill $server
 wait $server
 
@@ -121,6 +140,22 @@ call 201 "$manager" "/broadcasters/$zdf/keys" -H 'Content-Type: application/json
 printf '%s\n' title,territory,medium,air_date 'Night Train,FR,tv,2027-03-02' >report.csv
 call 201 "$(field key)" /reports -F report=@report.csv
 same "$(field rejected)" 1
+
+kill $server
+wait $server
+
+# Arte's contract has three grants, and it has had an airing accepted under the first.
+open_store fixed_store
+call 200 "$manager" "/grants?title=night"
+contract=$(field contract) arte=$(field licensee)
+move_end 409 "$contract" 2 2027-03-01
+same "$(field error) $(field air_date)" "accepted_usage 2027-03-01"
+move_end 200 "$contract" 3 2027-03-01
+move_end 200 "$contract" 2 2027-10-01
+call 201 "$manager" "/broadcasters/$arte/keys" -H 'Content-Type: application/json' -d '{"label":"b"}'
+printf '%s\n' title,territory,medium,air_date 'Night Train,FR,tv,2027-08-15' >report.csv
+call 201 "$(field key)" /reports -F report=@report.csv
+same "$(field accepted)" 1
 
 kill $server
 wait $server

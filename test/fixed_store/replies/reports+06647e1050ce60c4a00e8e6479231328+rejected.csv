@@ -1,0 +1,1 @@
+﻿line,title,territory,medium,air_date,code,reason,unread_row
