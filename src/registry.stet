@@ -192,6 +192,30 @@ pub fn find_collision(grants: Grants, key: GrantKey, grant: Grant) -> GrantKey? 
 // Its other days aren't compared, since two grants that an earlier build stored may share those.
 // `end` has to be after its start.
 pub fn Registry.move_end(edit self, key: GrantKey, end: Date, by: Str, now: Moment) -> GrantKey? {
+  claim identical(@contracts, old @contracts) and identical(@namings, old @namings)
+  claim @grants.differs_only_at(old @grants, key)
+  claim if result is some(found) {
+    identical(self, old self)
+      and found != key
+      and @grants.row(key) is some(grant)
+      and grant.window.start < end
+      and @grants.row(found) is some(other)
+      and Grant { ..grant.value, window: Window { start: grant.window.start, end } }.collides_with(
+        other.value
+      )
+  } else {
+    (old @grants).row(key) is some(was)
+      and @grants.row(key) is some(grant)
+      and grant.window.end == end
+      and if was.window.end == end {
+        identical(self, old self)
+      } else {
+        grant.is_one_move_from(was.value)
+      }
+  }
+
+  claim if is_sound(old @grants) { is_sound(@grants) }
+
   was = @grants.get(key) else panic("only a stored grant's end is moved")
   if end == was.window.end { return none }
 

@@ -66,6 +66,17 @@ pub spec fn ReportLog.adds_up(self) -> Bool {
   }
 }
 
+spec fn is_noted(used: Usage, last_airings: LastAirings) -> Bool {
+  last_airings.row((used.grant.1, used.grant.2)) is some(last) and used.airing.date <= last.date
+}
+
+// Whether no accepted row is later than the last airing that's noted for its grant.
+pub spec fn ReportLog.notes_last_airings(self) -> Bool {
+  every key: RowKey {
+    if @usage.row(key) is some(used) { is_noted(used, @last_airings) }
+  }
+}
+
 spec fn ReportLog.has_row(self, id: Text, row: JudgedRow) -> Bool {
   match row.verdict {
     :accepted(used) => @usage.row((id, row.line)) == used
@@ -104,11 +115,13 @@ pub fn ReportLog.add(edit self, id: Str, take delivery: Delivery, rows: [JudgedR
   claim every row in rows { @has_row(id, row) }
   claim @adds_only(old self, id, rows)
   claim if (old self).adds_up() { @adds_up() }
+  claim if (old self).notes_last_airings() { @notes_last_airings() }
   claim @usage.count_in(:all) == (old @usage).count_in(:all) + result.accepted
   claim @rejections.count_in(:all) == (old @rejections).count_in(:all) + result.rejected
 
   var accepted: Size = 0, rejected: Size = 0
   for row in rows {
+    invariant if (old self).notes_last_airings() { @notes_last_airings() }
     invariant every report: Text {
       @usage.count_in(:under(report))
         == (old @usage).count_in(:under(report)) + if report == id { accepted } else { 0 }
@@ -166,7 +179,12 @@ pub fn ReportLog.find_unnoted(self) -> List<RowKey> {
 }
 
 pub fn ReportLog.note_airings(edit self, rows: [RowKey]) {
+  claim identical(self, ReportLog { ..old self, last_airings: @last_airings })
+  claim if (old self).notes_last_airings() { @notes_last_airings() }
+
   for row in rows {
+    invariant if (old self).notes_last_airings() { @notes_last_airings() }
+
     used = @usage.get(row) else panic("accepted rows are never removed")
     note_airing(edit @last_airings, row, used)
   }

@@ -51,7 +51,10 @@ pub State is saved_state.Stored {
       tx.keeps_rule("a grant changes only by a move of its end, which is recorded", only_end_moves)
     proved require kept_only_end_moves
 
-    has_contract = grants.all_changes(before.registry.grants, (key, _, _) => contracts.has(key.1))
+    has_contract = grants.all_changes(before.registry.grants, (key, was, _) => {
+      was is not none or contracts.has(key.1)
+    })
+
     kept_has_contract = tx.keeps_rule("a grant has its signed contract", has_contract)
     proved require kept_has_contract
 
@@ -89,20 +92,16 @@ pub State is saved_state.Stored {
     kept_is_covered = tx.keeps_rule("a stored grant covers all accepted usage", is_covered)
     proved require kept_is_covered
 
-    is_last_noted = usage.all_changes(before.log.usage, (_, _, new) => {
-      new is some(used)
-        and log.last_airing(used.grant) is some(last)
-        and used.airing.date <= last.date
+    // That no accepted row is later is proved below. Checking it too would slow every report.
+    is_real_airing = last_airings.all_changes(before.log.last_airings, (grant, was, new) => {
+      last = new else return false
+      used = usage.get(last.row) else return false
+      (used.grant.1, used.grant.2) == grant
+        and used.airing.date == last.date
+        and (was?.date else last.date) <= last.date
     })
-      and last_airings.all_changes(before.log.last_airings, (grant, was, new) => {
-        last = new else return false
-        used = usage.get(last.row) else return false
-        (used.grant.1, used.grant.2) == grant
-          and used.airing.date == last.date
-          and (was?.date else last.date) <= last.date
-      })
 
-    tx.guard_rule("each grant's last accepted airing is noted", is_last_noted)
+    tx.guard_rule("each grant's last accepted airing is noted", is_real_airing)
 
     // A later naming doesn't break this, since earlier verdicts stand.
     is_entitled = usage.all_changes(before.log.usage, ((id, _), _, new) => {
@@ -139,7 +138,11 @@ pub State is saved_state.Stored {
     // later. The proofs below show that a new store starts out this way.
     if not tx.skips_proof {
       proved require if is_sound(before.registry.grants) { is_sound(grants) }
-      proved require if before.has_only_licensed_usage() { after.has_only_licensed_usage() }
+      proved require if before.log.notes_last_airings() { log.notes_last_airings() }
+      proved require if before.has_only_licensed_usage() and before.log.notes_last_airings() {
+        after.has_only_licensed_usage()
+      }
+
       proved require if before.log.adds_up() { log.adds_up() }
       proved require if before.log.adds_up() { has_its_rows }
       proved require if before.log.replaces_once() { log.replaces_once() }
@@ -157,6 +160,8 @@ spec fn State.has_only_licensed_usage(self) -> Bool {
 pub proof fn a_new_store_is_sound() { claim is_sound(State {}.registry.grants) }
 
 pub proof fn a_new_store_has_only_licensed_usage() { claim State {}.has_only_licensed_usage() }
+
+pub proof fn a_new_store_notes_last_airings() { claim State {}.log.notes_last_airings() }
 
 pub proof fn a_new_store_adds_up() { claim State {}.log.adds_up() }
 
