@@ -183,8 +183,6 @@ pub fn ReportLog.note_airings(edit self, rows: [RowKey]) {
   claim if (old self).notes_last_airings() { @notes_last_airings() }
 
   for row in rows {
-    invariant if (old self).notes_last_airings() { @notes_last_airings() }
-
     used = @usage.get(row) else panic("accepted rows are never removed")
     note_airing(edit @last_airings, row, used)
   }
