@@ -40,6 +40,22 @@ A blank or unknown id gets 400 `unknown_licensee`. Sending a contract's two file
 
 A report is judged as if other broadcasters' contracts didn't exist, so its rejection list gives none of them away. A naming applies to each report that's stored after it, whatever the air dates, and earlier verdicts stand.
 
+## Moving a grant's end
+Give the grant's contract and `line`, and the new end. It may be later or earlier, and in the past:
+
+    curl -X PUT $URL/contracts/$CONTRACT/grants/2/end --oauth2-bearer $MANAGER --json '{"end":"2027-10-01"}'
+
+The reply is the contract. The grant shows its new `end`, and an `end_history` that has each move, oldest first, with `from`, `to`, `changed_by` and `changed_at`. Setting the present end again adds nothing, and sending the contract's two files again doesn't put the old end back.
+
+Reports that are stored afterward go by the new end, and so do lists of breaches. Earlier verdicts stand. Days that an earlier end gives up can be sold again. These moves are refused, and change nothing:
+
+| If | The reply is |
+|-|-|
+| The contract is unknown, or has no grant on that line | 404 |
+| `end` is missing, isn't a date or isn't after the grant's start | 400 |
+| The added days would share exclusive rights with another grant | 409 `collision`, naming one such grant as an upload's does |
+| An airing on or after the new end was accepted under this grant, even in a report that's been replaced | 409 `accepted_usage`, with the last one's `air_date`, `report` and `report_line`. The end can go back as far as the next day |
+
 ## Finding breaches
     curl $URL/reports/$REPORT/breaches.csv --oauth2-bearer $MANAGER
 
@@ -67,7 +83,9 @@ The first of these that fits is the reply, and only a 201 stores or replaces any
 Without `replaces`, a file that has had rows accepted from the same broadcaster stores nothing. It gets 200 with the newest report that accepted rows from it, replaced or not. **A changed file that's sent without `replaces` is a new report,** even if only one byte differs, so the rows that it repeats are counted twice.
 
 ## Upgrading
-Contracts that an earlier build stored are open, with an empty history.
+Contracts that were stored before there were licensees are open, with an empty history.
+
+The first start on data from before ends could move reads every accepted row, to find each grant's last airing. That takes about a second for each million rows.
 
 Names match whatever their case or spacing, and whichever look-alike quotes, dashes or letters they have. NOTES.md lists those. Data that an earlier build stored is matched that way from the first start. Back it up first, since an earlier build won't open it afterward.
 
@@ -81,6 +99,7 @@ Callers send their token or key as a bearer token. A list takes `limit` (up to 2
 | `POST /contracts` | manager | Takes the files `contract` and `terms`, and an optional `licensee`. A 409 `collision` lists each `line` that's at fault, with the other grant's `with_contract` and `with_line` |
 | `GET /contracts/:id` | manager | Shows a contract and its grants. Add `/document` for the signed file |
 | `PUT /contracts/:id/licensee` | manager | Names a broadcaster by its id as `licensee`, and shows the contract |
+| `PUT /contracts/:id/grants/:line/end` | manager | Moves that grant's end to the date `end`, and shows the contract |
 | `GET /grants?title=&licensee=` | manager | Finds the grants whose title contains that text. `licensee` keeps one broadcaster's, or with `none` the open ones. An unknown id gets 404 |
 | `POST /reports` | broadcaster's key | Takes the file `report` and an optional `replaces`, and replies with `rows_read`, `accepted` and `rejected` |
 | `GET /reports`, `GET /reports/:id` | manager | Lists the reports that aren't replaced, newest first, or shows any one. `?broadcaster=ID` narrows the list |
@@ -97,25 +116,27 @@ Callers send their token or key as a bearer token. A list takes `limit` (up to 2
 
 Term sheets and reports are CSV in UTF-8, with the columns shown above, in any order. Other columns are ignored, up to 200 in all. Dates are written as 2027-03-01, and a window includes its `start` but not its `end`.
 
-A contract's upload may take 50 MiB, of which the term sheet may take 5 MiB and have 5,000 grants. A report's may take 20 MiB and have 100,000 rows. The largest uploads take a few seconds, during which other writes may wait. They take longer if one title has thousands of grants, since each row or new grant is compared with all of its title's. With 5,000, a report of 100,000 rows for that title can take 15 seconds, and so can its list of breaches. If a contract or a naming changes a title's grants while a report is being judged, that title's rows are judged again as they're stored. An upload whose write takes over 10 seconds gets 503 if other writes are waiting.
+A contract's upload may take 50 MiB, of which the term sheet may take 5 MiB and have 5,000 grants. A report's may take 20 MiB and have 100,000 rows. The largest uploads take a few seconds, during which other writes may wait. They take longer if one title has thousands of grants, since each row or new grant is compared with all of its title's. With 5,000, a report of 100,000 rows for that title can take 15 seconds, and so can its list of breaches. If a contract, a naming or a move changes a title's grants while a report is being judged, that title's rows are judged again as they're stored. An upload whose write takes over 10 seconds gets 503 if other writes are waiting.
 
 ## What's proved, and what's tested
 The proofs take the store library's word for how its tables work. They're about calls that finish, and a change that panics saves nothing.
 
-**Proved of every route,** including any that's added later, for a store that starts empty. The upgrade of names that an earlier build stored is outside the proofs, and can leave two grants that collide. Each rule is also checked of what every write adds, on any store.
+**Proved of every route,** including any that's added later, for a store that starts empty. The upgrade of names that an earlier build stored is outside the proofs, and can leave two grants that collide. Each rule is also checked of what every write adds or moves, on any store.
 - No two stored grants share a title, a medium, a territory and a day if either is exclusive. So an airing under an exclusive grant is licensed by no other.
-- Each accepted row is recorded under a stored grant that covers it.
+- Each accepted row is recorded under a stored grant that covers it, even after that grant's end has moved.
 - No row is accepted under a contract that's another broadcaster's when its report is stored.
 - Each naming gives a stored contract a stored broadcaster, and is numbered next in that contract's history.
 - Each report has exactly as many stored rows, accepted and rejected, as its counts say, and no row is stored without its report.
 - Each grant has a stored contract.
 - A report is replaced at most once, and only by a report of the same broadcaster.
 - No two reports that are still unreplaced have accepted rows from one broadcaster's file. Files are told apart by their hashes.
-- No broadcaster, contract, grant, naming, report or row is ever changed or removed.
+- No broadcaster, contract, naming, report or row is ever changed or removed.
+- No grant is ever removed. One changes only by getting another end, and one more entry in its history, from the old end to the new. Its other terms and earlier entries stay as they were.
 
-**Proved of the functions that the routes for uploads and naming call:**
+**Proved of the functions that the routes for uploads, naming and moving call:**
 - Adding a contract either stores it with all of its grants, or changes no contract or grant. It keeps the earlier ones, adds no others, and is only refused for a real collision.
 - Naming a licensee makes it that contract's present one, and changes no other contract's licensee and no grant. Naming the present one changes nothing.
+- Moving an end either gives that grant the end that was asked for, or names a grant that it would really collide with and changes nothing. It changes no other grant, no contract and no licensee. Setting the present end changes nothing.
 - Each row that was read gets one verdict. A readable row is accepted exactly when one of the broadcaster's own or open grants covers it, going by the grants and licensees when its report is stored. It goes under the first such grant, with the broadcaster's own before the open ones, then by contract id and then by line. If it's rejected, its reason is the first of title, territory, medium and date that none of those grants matches along with those before it. So other broadcasters' contracts make no difference to its verdict or its reason.
 - Adding a report stores its record, and each of its rows under that verdict. It keeps the earlier reports and rows, adds no others, and its counts add up to the rows read.
 - A contract counts as a repeat exactly when a stored one has the same two hashes.
@@ -123,9 +144,10 @@ The proofs take the store library's word for how its tables work. They're about 
 
 **Only tested:**
 - Reading the CSV files into grants and rows, so that no row is skipped or read twice, and which spellings count as the same name.
-- That the routes accept valid uploads, pass the right files, hashes, broadcaster, `licensee` and `replaces` to the proved code, and word its answers truly. src/routes.tests sends generated uploads to the server, with unreadable rows, repeats, namings, corrections and power losses. It compares the replies, the list of grants and the downloads with a plain model of the spec, down to each row's grant or reason.
-- That an earlier build's data opens, reads back as it was, and is matched the new way. test/upgrade.sh starts the built server on two such stores.
+- That the routes accept valid uploads, pass the right files, hashes, broadcaster, `licensee`, `replaces`, grant and `end` to the proved code, and word its answers truly. src/routes.tests sends generated uploads to the server, with unreadable rows, repeats, namings, moves, corrections and power losses. It compares the replies, the list of grants and the downloads with a plain model of the spec, down to each row's grant or reason.
+- That an earlier build's data opens, reads back as it was, and is matched the new way. test/upgrade.sh starts the built server on three such stores. Finding the last airings in its rows is only tested too, and on such a store the refusal `accepted_usage` rests on that.
 - Which rows are breaches, what a contract shows of its history, and the replies `unknown_licensee` and `different_licensee`.
+- That a move gets `accepted_usage` only for an airing that it would leave out, that one which gets 400, 404 or 409 changes nothing, and what a grant shows of its history.
 - That lists leave out just the replaced reports, and that a report shows the right `replaces` and `replaced_by`.
 - That the ids of contracts and reports are in the order of storing, even after the clock goes back.
 - Which lines a refusal lists, that a refused contract's document doesn't stay on the disk, search and paging.
