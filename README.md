@@ -119,35 +119,43 @@ Term sheets and reports are CSV in UTF-8, with the columns shown above, in any o
 A contract's upload may take 50 MiB, of which the term sheet may take 5 MiB and have 5,000 grants. A report's may take 20 MiB and have 100,000 rows. The largest uploads take a few seconds, during which other writes may wait. They take longer if one title has thousands of grants, since each row or new grant is compared with all of its title's. With 5,000, a report of 100,000 rows for that title can take 15 seconds, and so can its list of breaches. If a contract, a naming or a move changes a title's grants while a report is being judged, that title's rows are judged again as they're stored. An upload whose write takes over 10 seconds gets 503 if other writes are waiting.
 
 ## What's proved, and what's tested
+The proofs are about a store that started empty, and about grants and rows as they were read from their files. Reading the files, and upgrading an earlier build's data, are only tested. That upgrade can leave two grants that collide.
+
 The proofs take the store library's word for how its tables work. They're about calls that finish, and a change that panics saves nothing.
 
-**Proved of every route,** including any that's added later, for a store that starts empty. The upgrade of names that an earlier build stored is outside the proofs, and can leave two grants that collide. Each rule is also checked of what every write adds or moves, on any store.
+**Proved of every route,** including any that's added later. On any store, each write is also checked against these rules, for what it adds or moves.
 - No two stored grants share a title, a medium, a territory and a day if either is exclusive. So an airing under an exclusive grant is licensed by no other.
 - Each accepted row is recorded under a stored grant that covers it, even after that grant's end has moved.
 - No row is accepted under a contract that's another broadcaster's when its report is stored.
-- Each naming gives a stored contract a stored broadcaster, and is numbered next in that contract's history.
+- A licensee is a stored broadcaster, and each naming goes at the end of a stored contract's history.
 - Each report has exactly as many stored rows, accepted and rejected, as its counts say, and no row is stored without its report.
-- Each grant has a stored contract.
+- Each grant belongs to a stored contract.
 - A report is replaced at most once, and only by a report of the same broadcaster.
-- No two reports that are still unreplaced have accepted rows from one broadcaster's file. Files are told apart by their hashes.
-- No broadcaster, contract, naming, report or row is ever changed or removed.
-- No grant is ever removed. One changes only by getting another end, and one more entry in its history, from the old end to the new. Its other terms and earlier entries stay as they were.
+- A broadcaster's file never has accepted rows in two listed reports. Files are told apart by their hashes, so a copy that differs by one byte is another file.
+- The record of a broadcaster, contract, naming, report or row is never changed or removed.
+- No grant is ever removed, and only its end can change. Each move adds the old and new ends to its history, and leaves the earlier entries as they were.
 
 **Proved of the functions that the routes for uploads, naming and moving call:**
-- Adding a contract either stores it with all of its grants, or changes no contract or grant. It keeps the earlier ones, adds no others, and is only refused for a real collision.
+- Adding a contract either stores it with every grant that was read from its term sheet, or changes no contract or grant. It keeps the earlier ones, adds no others, and is only refused for a real collision.
 - Naming a licensee makes it that contract's present one, and changes no other contract's licensee and no grant. Naming the present one changes nothing.
-- Moving an end either gives that grant the end that was asked for, or names a grant that it would really collide with and changes nothing. It changes no other grant, no contract and no licensee. Setting the present end changes nothing.
-- Each row that was read gets one verdict. A readable row is accepted exactly when one of the broadcaster's own or open grants covers it, going by the grants and licensees when its report is stored. It goes under the first such grant, with the broadcaster's own before the open ones, then by contract id and then by line. If it's rejected, its reason is the first of title, territory, medium and date that none of those grants matches along with those before it. So other broadcasters' contracts make no difference to its verdict or its reason.
-- Adding a report stores its record, and each of its rows under that verdict. It keeps the earlier reports and rows, adds no others, and its counts add up to the rows read.
-- A contract counts as a repeat exactly when a stored one has the same two hashes.
-- A report without `replaces` counts as a repeat exactly when the same broadcaster has had rows accepted from a file with its hash, and is answered with the one of those reports that has the highest id. One with `replaces` gets the outcome that the table above gives. On a store that started empty, neither is answered with another broadcaster's report.
+- A move that hasn't been refused with 400, 404 or `accepted_usage` either gives its grant the end that was asked for, or names a grant that it would really collide with and changes nothing. It changes no other grant, no contract and no licensee. Setting the present end changes nothing.
+- Each row that was read gets one verdict. A readable row is accepted exactly when one of the broadcaster's own or open grants covers it, going by the grants and licensees when its report is stored. Other broadcasters' contracts make no difference to its verdict or its reason.
+- An accepted row goes under the first grant that covers it: the broadcaster's own before the open ones, then by contract id and then by line.
+- A readable row that's rejected gets the first reason that's true of the broadcaster's own and open grants. None has its title, or none has that title in its territory, or none has those in its medium, or none has all three on its date.
+- Adding a report stores its record, and each of its rows under its verdict. It keeps the earlier reports and rows, adds no others, and its counts add up to the rows read.
+- A contract counts as a repeat exactly when a stored one has the same two files, going by their hashes.
+- A report without `replaces` counts as a repeat exactly when the same broadcaster has had rows accepted from that file. It's answered with whichever of those reports has the highest id.
+- A report with `replaces` gets the outcome in the table under "Correcting a report". With or without it, a script is never answered with another broadcaster's report.
 
 **Only tested:**
-- Reading the CSV files into grants and rows, so that no row is skipped or read twice, and which spellings count as the same name.
+- Reading the CSV files into grants and rows, so that no row is skipped or read twice. **Two stray quotes can still hide rows without warning,** as REVIEWS.md shows, so compare a reply's grants or `rows_read` with the file.
+- Which spellings count as the same name.
+- That the signed document is kept, and downloads as it was uploaded. The proofs cover only the contract's record of it.
 - That the routes accept valid uploads, pass the right files, hashes, broadcaster, `licensee`, `replaces`, grant and `end` to the proved code, and word its answers truly. src/routes.tests sends generated uploads to the server, with unreadable rows, repeats, namings, moves, corrections and power losses. It compares the replies, the list of grants and the downloads with a plain model of the spec, down to each row's grant or reason.
 - That an earlier build's data opens, reads back as it was, and is matched the new way. test/upgrade.sh starts the built server on three such stores. Finding the last airings in its rows is only tested too, and on such a store the refusal `accepted_usage` rests on that.
-- Which rows are breaches, what a contract shows of its history, and the replies `unknown_licensee` and `different_licensee`.
-- That a move gets `accepted_usage` only for an airing that it would leave out, that one which gets 400, 404 or 409 changes nothing, and what a grant shows of its history.
+- What the histories show of namings and moves, including who made each and when.
+- Which rows are breaches, and the replies `unknown_licensee` and `different_licensee`.
+- That a move gets `accepted_usage` only for an airing that it would leave out, and that one which gets 400, 404 or 409 changes nothing.
 - That lists leave out just the replaced reports, and that a report shows the right `replaces` and `replaced_by`.
 - That the ids of contracts and reports are in the order of storing, even after the clock goes back.
 - Which lines a refusal lists, that a refused contract's document doesn't stay on the disk, search and paging.
