@@ -159,3 +159,28 @@ same "$(field accepted)" 1
 
 kill $server
 wait $server
+
+# Two broadcasters are called Arte. "Spider Man" is the first's, and "SpiderMan" is the second's.
+open_store spaced_store
+call 200 "$manager" "/grants?title=spider+man"
+same "$(grep -o '"title":"[^"]*"' reply | tr '\n' ' ')" '"title":"Spider Man" "title":"SpiderMan" '
+first=$(field contract) arte=$(field licensee) second=066480731868f83037f52d6ec206d772
+call 201 "$manager" "/broadcasters/$arte/keys" -H 'Content-Type: application/json' -d '{"label":"b"}'
+printf '%s\n' title,territory,medium,air_date SpiderMan,FR,tv,2027-03-01 >report.csv
+call 201 "$(field key)" /reports -F report=@report.csv
+call 200 "$manager" "/reports/$(field id)/accepted.csv"
+same "$(sed 1d reply | tr -d '\r')" "2,SpiderMan,FR,tv,2027-03-01,$first,2"
+
+contract 409 "Spider Man" FR tv
+contract 409 SpiderMan FR tv
+contract 201 SpiderMan DE tv
+contract 409 NightTrain "New Zeal and" paytv
+move_end 409 $second 2 2027-06-01
+same "$(field error)" accepted_usage
+
+# The second's old rows, one accepted and one rejected, are now both breaches.
+breaches "$(field report)" "2,SpiderMan,FR,tv,2027-06-01,accepted,$first,2,$arte,Arte
+3,Night  Train,New Zea land,pay tv,2027-06-01,rejected,0664807318bee83633b73b877fb149f8,2,$arte,Arte"
+
+kill $server
+wait $server
