@@ -112,7 +112,7 @@ pub fn Deal.row(self) -> Text {
   "Film {@title},{territories},{media},2027-03-0{@start},2027-03-0{@start + @days},{@is_exclusive}"
 }
 
-// Returns a line of a report, which spells each name differently from the term sheet.
+// Returns a line of a report, which spells and spaces each name differently from the term sheet.
 pub fn Aired.row(self) -> Text {
-  "FİLM {@title},ｌａｎｄ {@territory},medıum {@medium},2027-03-0{@day}"
+  "FİLM{@title},ｌａ ｎｄ {@territory},me dıum{@medium},2027-03-0{@day}"
 }

@@ -5,13 +5,14 @@ test "spellings that look alike are the same name" {
     "Ame\u{301}lie Returns",
     " Amélie \t Returns\u{a0}",
     "Amélie\u{a0}Re\u{200b}turns",
+    "AmélieReturns",
   )
 
-  expect Name.read(written).key == "amélie returns"
+  expect Name.read(written).key == "améliereturns"
 }
 
-test "accents and word breaks still count" {
-  expect key_of(each("Amelie Returns", "AmélieReturns")) != key_of("Amélie Returns")
+test "accents and punctuation still count" {
+  expect key_of(each("Amelie Returns", "Amélie-Returns")) != key_of("Amélie Returns")
 }
 
 expect Name.read(" Night Train ").text == "Night Train"
@@ -34,9 +35,9 @@ test "in the whole of Unicode, what's drawn counts, and what isn't doesn't" {
     character = Char.of(u32(code)) else continue
     if unicode.category(character) is :unassigned | :private_use { continue }
     key = key_of("a{character}b")
-    if character.is_space() {
-      expect (code, key) == (code, "a b")
-    } else if character.is_unsafe_to_print() or unicode.is_default_ignorable(character) {
+    if character.is_space()
+        or character.is_unsafe_to_print()
+        or unicode.is_default_ignorable(character) {
       expect (code, key) == (code, "ab")
     } else {
       expect key != "ab" and key != "a b"
@@ -74,7 +75,7 @@ test "in the whole of Unicode, just the listed characters match plain ones" {
   for code in 0..=0x10ffff {
     character = Char.of(u32(code)) else continue
     if unicode.category(character) is :unassigned | :private_use { continue }
-    if character.is_space() or key_of("a{character}b") == "ab" { continue }
+    if key_of("a{character}b") == "ab" { continue }
     plain = plain_of.get("{character}") else "{character}"
     expect (code, key_of("a{character}b")) == (code, unicode.name_key("a{plain}b"))
   }
@@ -107,9 +108,39 @@ fn spelled(letters: [Letter]) -> (Text, Text) {
 
 test "a name has its plain spelling's key, and keeps its accents" (letters: List<Letter>) {
   (plain, written) = spelled(letters)
-  words = unicode.words(plain.replace("\u{200d}", "")).join(" ")
+  words = unicode.words(plain.replace("\u{200d}", "")).join("")
   expect key_of(each(written, unicode.nfd(written), unicode.nfc(written)))
     == unicode.name_key(words)
+}
+
+table Gap | text: Str {
+  closed  | ""
+  space   | " "
+  run     | " \t "
+  line    | "\r\n"
+  thin    | "\u{202f}"
+  wide    | "\u{3000}"
+}
+
+// Some of these join up with the one before them, but only if there's no space between.
+table Piece | text: Str {
+  letter    | "E"
+  i         | "ı"
+  colon     | "："
+  acute     | "\u{301}"
+  dot       | "\u{307}"
+  dot_low   | "\u{323}"
+  iota_low  | "\u{345}"
+  kana      | "か"
+  voicing   | "\u{3099}"
+  jamo_h    | "\u{1112}"
+  jamo_a    | "\u{1161}"
+}
+
+test "however a name is spaced, it's the same name" (pieces: List<(Piece, Gap, Gap)>) {
+  one_way = pieces.map(((piece, gap, _)) => "{piece.text}{gap.text}").join("")
+  another = pieces.map(((piece, _, gap)) => "{gap.text}{piece.text}").join("")
+  expect key_of(one_way) == key_of(another)
 }
 
 test "every i is one letter, under any two accents" {
