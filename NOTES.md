@@ -26,7 +26,7 @@
 - Apart from its end, a stored grant is final, even a mistaken exclusive one. It always keeps at least its start day.
 - A move's body may have no field but `end`. An end that isn't after the start gets its 400 before any 409.
 - Territories and media are plain names, and none contains another. "Worldwide" doesn't contain "FR", and "UK" isn't "GB", so the team has to agree on one set of names.
-- Titles, territories and media match whatever their case, spacing or invisible characters. These match too, while other accents and punctuation count:
+- Titles, territories and media match whatever their case or invisible characters, and as if they had no spaces. These match too, while other accents and punctuation count:
   - ‘ ’ ‚ ‛ ʼ ′ ´ and \` match the plain apostrophe, and “ ” „ ‟ and ″ match the plain double quote.
   - The dashes U+2010 to U+2015 and the minus U+2212 match the hyphen, and … matches three full stops.
   - The full-width forms U+FF01 to U+FF5E match their plain ones.

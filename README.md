@@ -28,6 +28,9 @@ Then give a broadcaster a key, send a report with it, and download the rejected 
     REPORT=$(curl -s $URL/reports --oauth2-bearer $KEY -F report=@usage.csv | jq -r .id)
     curl $URL/reports/$REPORT/rejected.csv --oauth2-bearer $MANAGER
 
+## Matching names
+Spacing never counts in a title, a territory, a medium or a search. So "Spider Man" is "SpiderMan", and two films called "Black Bird" and "Blackbird" are taken for one. Nor do case and look-alike quotes, dashes or letters count, and NOTES.md lists those. Names are shown as they were written.
+
 ## Naming a licensee
 A contract has only one licensee, which is the broadcaster that bought it, and that goes for all of its grants. Until one is named the contract is *open*, and covers any broadcaster's airings, even if it's exclusive. To name one at upload, add `-F licensee=$ARTE`. To find the open grants, and name or correct a licensee later:
 
@@ -87,9 +90,9 @@ Contracts that were stored before there were licensees are open, with an empty h
 
 The first start on data from before ends could move reads every accepted row, to find each grant's last airing. That takes about a second for each million rows.
 
-Names match whatever their case or spacing, and whichever look-alike quotes, dashes or letters they have. NOTES.md lists those. Data that an earlier build stored is matched that way from the first start. Back it up first, since an earlier build won't open it afterward.
+Names in data that an earlier build stored are matched today's way from the first start. Back it up first, since an earlier build won't open it afterward.
 
-Earlier verdicts stand. Two stored grants that now collide, such as exclusive ones for "Ocean's Eleven" and "Ocean’s Eleven", both stay. Nothing points them out, but a search for either title finds both. Each still covers airings, and keeps out new grants.
+Earlier verdicts stand. Two stored grants that now collide, such as exclusive ones for "Spider Man" and "SpiderMan", both stay. Nothing points them out, but a search for either title finds both. Each still covers airings, and keeps out new grants.
 
 ## Routes
 Callers send their token or key as a bearer token. A list takes `limit` (up to 200), and `from`, which is the previous page's `next`.
@@ -152,7 +155,7 @@ The proofs take the store library's word for how its tables work. They're about 
 - Which spellings count as the same name.
 - That the signed document is kept, and downloads as it was uploaded. The proofs cover only the contract's record of it.
 - That the routes accept valid uploads, pass the right files, hashes, broadcaster, `licensee`, `replaces`, grant and `end` to the proved code, and word its answers truly. src/routes.tests sends generated uploads to the server, with unreadable rows, repeats, namings, moves, corrections and power losses. It compares the replies, the list of grants and the downloads with a plain model of the spec, down to each row's grant or reason.
-- That an earlier build's data opens, reads back as it was, and is matched the new way. test/upgrade.sh starts the built server on three such stores. Finding the last airings in its rows is only tested too, and on such a store the refusal `accepted_usage` rests on that.
+- That an earlier build's data opens, reads back as it was, and is matched the new way. test/upgrade.sh starts the built server on four such stores. Finding the last airings in its rows is only tested too, and on such a store the refusal `accepted_usage` rests on that.
 - What the histories show of namings and moves, including who made each and when.
 - Which rows are breaches, and the replies `unknown_licensee` and `different_licensee`.
 - That a move gets `accepted_usage` only for an airing that it would leave out, and that one which gets 400, 404 or 409 changes nothing.

@@ -21,9 +21,10 @@ pub fn Name.read(written: Str) -> Name {
   Name { text, key }
 }
 
-pub fn key_of(written: Str) -> Text { merge_look_alikes(folded(written)) }
+// The spaces go first, since one could keep a letter from joining up with its accent.
+pub fn key_of(written: Str) -> Text { merge_look_alikes(folded(unicode.words(written).join(""))) }
 
-// Ignores case, spacing, invisible characters and how an accent was typed.
+// Ignores case, invisible characters, how an accent was typed and how wide a space is.
 pub fn folded(written: Str) -> Text {
   var visible = ""
   for character in written.chars {
@@ -95,28 +96,46 @@ pub fn Names.overlaps(self, other: Names) -> Bool {
 }
 
 // Keys are stored, so a change to `key_of` needs a new version of these two, of `Usage` and of the
-// grants' keys. In version 2, a key was only folded. In version 1, it kept its control characters.
+// grants' keys. In version 3, a key had a space between its words. In version 2, it was only
+// folded. In version 1, it kept its control characters.
 pub Name is store.Row {
-  version = 3
-  fn upgrade(take old: NameV2) -> Name { Name { text: old.text, key: merge_look_alikes(old.key) } }
+  version = 4
+  fn upgrade(take old: NameV3) -> Name { Name { text: old.text, key: key_of(old.key) } }
 }
 
 pub Names is store.Row {
+  version = 4
+  fn upgrade(take old: NamesV3) -> Names {
+    Names { texts: old.texts, keys: Set.of(old.keys.map(key => key_of(key))) }
+  }
+}
+
+data NameV3 { text: Text, key: Text }
+data NamesV3 { texts: List<Text>, keys: Set<Text> }
+
+pub NameV3 is store.Row {
+  version = 3
+  fn upgrade(take old: NameV2) -> NameV3 {
+    NameV3 { text: old.text, key: merge_look_alikes(old.key) }
+  }
+}
+
+pub NamesV3 is store.Row {
   version = 3
 
   // Version 2 took "IT；DE" for one name. That now stands for IT and DE, and still for itself,
   // since airings may have been accepted under it. What a grant shows doesn't change.
-  fn upgrade(take old: NamesV2) -> Names {
+  fn upgrade(take old: NamesV2) -> NamesV3 {
     var keys = Set<Text>()
     for key, text in old.text_by_key {
       keys.add(merge_look_alikes(key))
       for part in unicode.split_where(text, character => character is '；' | '，') {
-        part_key = key_of(part)
+        part_key = merge_look_alikes(folded(part))
         if not part_key.is_empty() { keys.add(part_key) }
       }
     }
 
-    Names { texts: old.text_by_key.values(), keys }
+    NamesV3 { texts: old.text_by_key.values(), keys }
   }
 }
 

@@ -150,24 +150,34 @@ test "every i is one letter, under any two accents" {
   expect key_of("i{marks}ż") != key_of("i{marks}z")
 }
 
+fn upgraded_name(take old: NameV2) -> Name { Name.upgrade(NameV3.upgrade(old)) }
+fn upgraded_names(take old: NamesV2) -> Names { Names.upgrade(NamesV3.upgrade(old)) }
+
 test "a name that version 1 stored gets the key that it would get today" {
-  expect Name.upgrade(NameV2.upgrade(NameV1 { text: "Ni\u{2}ght’s", key: "ni\u{2}ght’s" }))
+  expect upgraded_name(NameV2.upgrade(NameV1 { text: "Ni\u{2}ght’s", key: "ni\u{2}ght’s" }))
     == Name.read("Ni\u{2}ght’s")
   stored: Map<Text, Text> = Map.of_pairs([("f\u{2}r", "F\u{2}R"), ("de", "DE"), ("fr", "FR")])
-  expect Names.upgrade(NamesV2.upgrade(NamesV1 { text_by_key: stored }))
+  expect upgraded_names(NamesV2.upgrade(NamesV1 { text_by_key: stored }))
     == Names.of([Name.read("F\u{2}R"), Name.read("DE")])
 }
 
 test "a name that version 2 stored gets the key that it would get today" (letters: List<Letter>) {
   (plain, text) = spelled(letters)
-  expect Name.upgrade(NameV2 { text, key: folded(text) }) == Name { text, key: key_of(plain) }
+  expect upgraded_name(NameV2 { text, key: folded(text) }) == Name { text, key: key_of(plain) }
 }
 
 test "a list that version 2 stored is shown as it was, and has each name that it lists today" {
   texts: List<Text> = ["IT；ＤＥ， ；fr", "d'Ivoire", "d’Ivoire", "A\u{37e}B"]
-  upgraded = Names.upgrade(NamesV2 { text_by_key: Map.of(texts, text => (folded(text), text)) })
+  upgraded = upgraded_names(NamesV2 { text_by_key: Map.of(texts, text => (folded(text), text)) })
   expect upgraded.texts == texts
-  expect upgraded.keys.keys() == ["it;de, ;fr", "it", "de", "fr", "d'ivoire", "a;b"]
+  expect upgraded.keys.keys() == ["it;de,;fr", "it", "de", "fr", "d'ivoire", "a;b"]
+}
+
+test "a name that version 3 stored gets the key that it would get today" (text: Text) {
+  key = merge_look_alikes(folded(text))
+  expect Name.upgrade(NameV3 { text, key }) == Name { text, key: key_of(text) }
+  expect Names.upgrade(NamesV3 { texts: [text], keys: Set.of([key]) })
+    == Names { texts: [text], keys: Set.of([key_of(text)]) }
 }
 
 test "an upgrade leaves a sound key as it is" (written: Text) {

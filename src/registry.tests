@@ -5,7 +5,7 @@ test "a contract is stored with its grants" {
   var registry = Registry()
   expect add_contract(edit registry, "a", [grant("Zed"), grant(), grant()]).is_empty()
   expect registry.grants_in("a").map(((key, _)) => key)
-    == [("zed", "a", 2), ("night train", "a", 3), ("night train", "a", 4)]
+    == [("zed", "a", 2), ("nighttrain", "a", 3), ("nighttrain", "a", 4)]
 
   same = Hashes { document: contract("a").document.sha256, term_sheet: "" }
   expect registry.find_same_upload(same) == "a"
@@ -22,9 +22,9 @@ test "one collision keeps out the whole contract, whichever grant is the exclusi
 
   new = grant("NIGHT TRAIN", is_exclusive: not is_stored_exclusive)
   expect add_contract(edit registry, "b", [grant("Day Boat"), new])
-    == [Collision { line: 3, other: ("night train", "a", 2) }]
+    == [Collision { line: 3, other: ("nighttrain", "a", 2) }]
   expect registry.contracts.all().keys() == ["a"]
-  expect registry.grants.all().keys() == [("night train", "a", 2)]
+  expect registry.grants.all().keys() == [("nighttrain", "a", 2)]
 }
 
 test "the grants of one term sheet can't collide with each other" {
@@ -45,7 +45,7 @@ fn rule_against(make_edit: fn(edit Registry)) -> Text? {
 }
 
 test "the store refuses a grant that skipped the check for collisions" {
-  misfiled_or_not = each("night train", "another title")
+  misfiled_or_not = each("nighttrain", "another title")
   expect rule_against(it => it.grants.put((misfiled_or_not, "a", 3), Frozen.of(grant())))
     == "exclusive rights are never shared"
   expect rule_against(it => it.grants.put(("b", "a", 3), Frozen.of(grant("B")))) is none
@@ -56,7 +56,7 @@ test "the store refuses a grant that has no contract" {
     == "a grant has its signed contract"
 }
 
-const night_train: GrantKey = ("night train", "a", 2)
+const night_train: GrantKey = ("nighttrain", "a", 2)
 const only_moves = "a grant changes only by a move of its end, which is recorded"
 
 test "the store keeps contracts and grants as they are" {

@@ -5,7 +5,7 @@ fn delivery(broadcaster: Str = "arte", sha256: Str = "1", replaces: Str? = none)
   Delivery { broadcaster, file_name: "march.csv", sha256, received_at: Moment.epoch(), replaces }
 }
 
-fn covered() -> Usage { Usage { airing: airing(), grant: ("night train", "a", 2) } }
+fn covered() -> Usage { Usage { airing: airing(), grant: ("nighttrain", "a", 2) } }
 fn flawed() -> Rejection { :flawed(:bad_date, "A,FR,tv,soon") }
 
 fn accepted_row(take used: Usage) -> JudgedRow { JudgedRow { line: 2, verdict: :accepted(used) } }
@@ -47,7 +47,7 @@ test "the store refuses usage that its grant doesn't cover" {
   rule = "a stored grant covers all accepted usage"
   expect rule_against_accepting(covered()) is none
   expect rule_against_accepting(Usage { ..covered(), airing: airing(date: "2027-07-01") }) == rule
-  expect rule_against_accepting(Usage { ..covered(), grant: ("night train", "a", 3) }) == rule
+  expect rule_against_accepting(Usage { ..covered(), grant: ("nighttrain", "a", 3) }) == rule
 }
 
 test "the store refuses usage under another broadcaster's contract, even one just named" {
@@ -107,7 +107,7 @@ test "the store keeps reports and their rows as they are" {
 }
 
 fn aired_on(date: Str, line: Int, grant_line: Int = 2) -> JudgedRow {
-  used = Usage { airing: airing(date: date), grant: ("night train", "a", grant_line) }
+  used = Usage { airing: airing(date: date), grant: ("nighttrain", "a", grant_line) }
   JudgedRow { line, verdict: :accepted(used) }
 }
 

@@ -117,7 +117,8 @@ fn read_names(cell: Str, column: Literal, line: Int) -> Names {
   Names.of(found)
 }
 
-// Any line break that was left in a name would count as a space, and make two names into one.
+// Any line break that was left in a name would be ignored like a space, and make two names into
+// one.
 fn is_list_separator(character: Char) -> Bool {
   character is ';' | ',' | '；' | '，' | '\n'..='\r' | '\u{85}' | '\u{2028}' | '\u{2029}'
 }

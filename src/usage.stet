@@ -17,10 +17,20 @@ pub data Usage { airing: Airing, grant: GrantKey }
 
 // `grant` has to follow the grants' keys through their versions.
 pub Usage is store.Row {
-  version = 3
-  fn upgrade(take old: UsageV2) -> Usage {
+  version = 4
+  fn upgrade(take old: UsageV3) -> Usage {
     (title, contract, line) = old.grant
-    Usage { airing: old.airing, grant: (names.merge_look_alikes(title), contract, line) }
+    Usage { airing: old.airing, grant: (names.key_of(title), contract, line) }
+  }
+}
+
+data UsageV3 { airing: Airing, grant: GrantKey }
+
+pub UsageV3 is store.Row {
+  version = 3
+  fn upgrade(take old: UsageV2) -> UsageV3 {
+    (title, contract, line) = old.grant
+    UsageV3 { airing: old.airing, grant: (names.merge_look_alikes(title), contract, line) }
   }
 }
 

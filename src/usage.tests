@@ -22,7 +22,7 @@ fn verdict_on(aired: Airing, registry: Registry) -> Verdict {
 test "accepted usage names the grant that covers it" {
   (aired, line) = each((airing(), 2), (airing("NIGHT TRAIN", "de", "Cinema", "2027-07-01"), 3))
   expect verdict_on(aired, sample_registry())
-    == :accepted(Usage { airing: aired, grant: ("night train", "a", line) })
+    == :accepted(Usage { airing: aired, grant: ("nighttrain", "a", line) })
 }
 
 test "one grant has to cover all of an airing, and the reason comes from the closest" {
@@ -45,7 +45,7 @@ test "every row gets its own verdict, even a repeated one" {
     Row { line: 5, reading: :airing(airing()) },
   ]
 
-  accepted = Verdict.accepted(Usage { airing: airing(), grant: ("night train", "a", 2) })
+  accepted = Verdict.accepted(Usage { airing: airing(), grant: ("nighttrain", "a", 2) })
   expect judge(sample_registry(), "arte", rows).rows.value == [
     JudgedRow { line: 2, verdict: accepted },
     JudgedRow { line: 4, verdict: :rejected(:flawed(:bad_date, "A,FR,tv,soon")) },
@@ -71,7 +71,7 @@ test "a broadcaster's first grant of its own comes before an earlier open one" {
   }
 
   expect verdict_on(airing(), registry)
-    == :accepted(Usage { airing: airing(), grant: ("night train", "c", 2) })
+    == :accepted(Usage { airing: airing(), grant: ("nighttrain", "c", 2) })
 }
 
 test "a row is judged again if its own grant is gone, or no longer covers it" {
@@ -79,7 +79,7 @@ test "a row is judged again if its own grant is gone, or no longer covers it" {
   var earlier = Registry()
   _ = add_contract(edit earlier, each("a", "gone"), [grant(end: "2028-01-01")])
 
-  covered = Usage { airing: airing(), grant: ("night train", "a", 2) }
+  covered = Usage { airing: airing(), grant: ("nighttrain", "a", 2) }
   expect draft_of(earlier, [airing(), late]).confirm(sample_registry(), "arte").value == [
     JudgedRow { line: 2, verdict: :accepted(covered) },
     JudgedRow { line: 3, verdict: :rejected(:unlicensed(late, :outside_window)) },
@@ -105,7 +105,7 @@ test "if an end is moved meanwhile, confirmed verdicts go by the new one" {
   var registry = sample_registry()
   draft = draft_of(registry, aired)
   (end, accepted) = each(("2027-05-01", 1), ("2027-08-02", 3))
-  _ = registry.move_end(("night train", "a", 2), day(end), "ann", Moment.epoch())
+  _ = registry.move_end(("nighttrain", "a", 2), day(end), "ann", Moment.epoch())
 
   confirmed = draft.confirm(registry, "arte")
   expect confirmed.value == draft_of(registry, aired).rows.value
