@@ -2,7 +2,10 @@
 // on those before it.
 import csv
 import server/scenarios { Reply, TestClient }
-import ./scenes { add_broadcaster, add_script, log_in, send_contract, send_report, with_server }
+import ./scenes {
+  add_broadcaster, add_script, log_in, post_form, send_contract, send_report, send_report_file,
+  with_server,
+}
 
 data Channel { id: Text, script: TestClient }
 data Office { manager: TestClient, arte: Channel, zdf: Channel }
@@ -14,6 +17,14 @@ fn add_channel(manager: TestClient, name: Str) -> Channel {
 
 fn Office.sell(self, title: Str, to: Channel) -> Reply {
   send_contract(@manager, "signed", ["{title},FR,tv,2027-01-01,2028-01-01,yes"], to.id)
+}
+
+fn Office.send_terms(self, sheet: Str) -> Reply {
+  post_form(@manager, "/contracts", [
+    :file("contract", "signed.pdf", "", "signed"),
+    :file("terms", "terms.csv", "", sheet),
+    :field("licensee", @arte.id),
+  ])
 }
 
 // Returns the titles that a search finds.
@@ -50,6 +61,71 @@ fn Office.space_titles_differently(self) {
   expect @rows(rivals, "breaches", "contract") == ["2 {mission}"]
 }
 
+const terms_header = "title,territories,media,start,end,exclusive,notes\n"
+const report_header = "title,territory,medium,air_date,notes\n"
+
+fn Office.join_grants_by_quotes(self) {
+  for start in ["2027-01-01", "01/01/2027"] {
+    refused = @send_terms(
+      terms_header + """
+        Night Train,"FR,DE",tv,2027-01-01,2028-01-01,yes,"
+        Dawn,FR,tv,{start},2028-01-01,yes,"
+        """
+    )
+    expect is_error(refused, 400, "bad_terms") and refused.text_at("message").starts_with("line 2 ")
+  }
+
+  expect @search("Night Train").is_empty() and @search("Dawn").is_empty()
+}
+
+fn Office.break_lines_in_cells(self) {
+  stored = @send_terms(
+    terms_header + """
+      "I, Robot","FR
+      DE",tv,2027-01-01,2028-01-01,yes,"see annex, page 2"
+      Dawn,FR,tv,2027-01-01,2028-01-01,yes,"first
+      second"
+      """
+  )
+  expect stored.status() == 201 and stored.int_at("grants.size") == 2
+  expect stored.text_at("grants.0.title") == "I, Robot" and stored.int_at("grants.0.line") == 2
+  expect stored.json_at("grants.0.territories") == `["FR","DE"]`
+  expect stored.text_at("grants.1.title") == "Dawn" and stored.int_at("grants.1.line") == 4
+}
+
+fn Office.join_airings_by_quotes(self) {
+  file = report_header + """
+    "I, Robot",FR,tv,2027-03-01,"
+    Dawn,FR,tv,2027-03-02,
+    Dawn,FR,tv,03/03/2027,
+    Dawn,FR,tv,04/03/2027,"
+    """
+
+  own = send_report_file(@arte.script, file)
+  expect own.status() == 201 and own.int_at("rows_read") == 4
+  expect @rows(own, "accepted", "title") == ["3 Dawn"]
+  expect @rows(own, "rejected", "code") == ["2 not_csv", "4 bad_date", "5 not_csv"]
+
+  rivals = send_report_file(@zdf.script, file)
+  expect @rows(rivals, "rejected", "code").has("3 unknown_title")
+  expect @rows(rivals, "breaches", "title") == ["3 Dawn"]
+}
+
+fn Office.break_lines_in_notes(self) {
+  late =
+    send_report_file(@arte.script, report_header + "\"I, Robot\",DE,tv,2027-03-05,\"late\nshow\"")
+  expect late.int_at("rows_read") == 1 and late.int_at("accepted") == 1
+
+  for rows in [
+    "Dawn,FR,tv,2027-03-06,\"late,\nshow\"",
+    "Dawn,FR,tv,2027-03-07,\"\nThe 12\",FR,tv,2027-03-08,",
+  ] {
+    report = send_report_file(@arte.script, report_header + rows)
+    expect report.int_at("rows_read") == 2
+    expect @rows(report, "rejected", "code") == ["2 not_csv", "3 not_csv"]
+  }
+}
+
 test "no slip sells a right twice, hides a row or goes unnoticed" with scenarios {
   with_server(() => {
     manager = log_in("admin")
@@ -60,5 +136,9 @@ test "no slip sells a right twice, hides a row or goes unnoticed" with scenarios
     }
 
     office.space_titles_differently()
+    office.join_grants_by_quotes()
+    office.break_lines_in_cells()
+    office.join_airings_by_quotes()
+    office.break_lines_in_notes()
   })
 }
