@@ -62,22 +62,24 @@ test "a report means the same in any layout" (layout: Layout) {
 type Stray = no_quote | before(Cell) | after(Cell)
 type Cell = Int where 0 <= it <= 6
 
-// Writes a line for each of `strays`, with that quote put in.
-fn lines_with(strays: [Stray], row: Str, is_cr_lf: Bool) -> Text {
-  var lines = ""
-  for stray in strays {
-    var cells = row.split(',').map(cell => "{cell}")
-    match stray {
-      :no_quote => {}
-      :before(at) => cells[at % cells.size].insert(0, "\"")
-      :after(at) => cells[at % cells.size].add("\"")
-    }
-
-    lines.add(cells.join(",") + if is_cr_lf { "\r\n" } else { "\n" })
+// Returns a line of these cells, with the quote put in.
+fn Stray.line(self, take cells: List<Text>) -> Text {
+  match self {
+    :no_quote => {}
+    :before(at) => cells[at % cells.size].insert(0, "\"")
+    :after(at) => cells[at % cells.size].add("\"")
   }
 
-  lines
+  cells.join(",")
 }
+
+// Writes a line for each of `strays`, with that quote put in.
+fn lines_with(strays: [Stray], row: Str, is_cr_lf: Bool) -> Text {
+  ending = if is_cr_lf { "\r\n" } else { "\n" }
+  strays.map(stray => stray.line(cells_of(row)) + ending).join("")
+}
+
+fn cells_of(row: Str) -> List<Text> { row.split(',').map(cell => "{cell}") }
 
 test "stray quotes in a report spoil only their own lines" (strays: List<Stray>, is_cr_lf: Bool) {
   lines = lines_with(strays, "Night Train,FR,tv,a note,2027-03-15", is_cr_lf)
@@ -100,8 +102,8 @@ test "a term sheet is refused for a pair of stray quotes, wherever they are" {
   ) fails error.Error { status: 400, .. }
 }
 
-test "a note may run over several lines, even with commas and dates in it" {
-  note = "\"one, two, three, four, five, six,\n2027-03-01\n\nagain on, 2027-04-01, at noon\""
+test "a note may run over several lines, even with dates and blank lines in it" {
+  note = "\"one; two; three\n2027-03-01\n\nagain on 2027-04-01 at noon\""
   (heading, row) = ("title,territory,medium,air_date", "Night Train,FR,tv,2027-03-15")
   expect report_file.read(each("note,{heading}\n{note},{row}", "{heading},note\n{row},{note}"))
     == [Row { line: 2, reading: :airing(airing()) }]
@@ -109,4 +111,102 @@ test "a note may run over several lines, even with commas and dates in it" {
   terms = "Night Train,FR;DE,tv;svod,2027-01-01,2027-07-01,no"
   expect term_sheet.read("title,territories,media,start,end,exclusive,note\n{terms},{note}")
     == [Term { line: 2, grant: grant() }]
+}
+
+// Each kind of file's columns, and a sound row that leaves out its note.
+const report_header = "title,territory,medium,air_date,note"
+const report_row = "Night Train,FR,tv,2027-03-15"
+const terms_header = "title,territories,media,start,end,exclusive,note"
+const terms_row = "Night Train,FR;DE,tv;svod,2027-01-01,2027-07-01,no"
+
+// What else may be unusual about a row that has a stray quote.
+type Oddity = plain | quoted_comma | bad_date | latin_1 | short | long | over_the_limit
+
+fn odd_line(row: Str, oddity: Oddity, stray: Stray) -> List<u8> {
+  var cells = cells_of("{row},")
+  match oddity {
+    :plain => {}
+    :quoted_comma => cells[1] = "\"FR,DE\""
+    :bad_date => cells[3] = "15/03/2027"
+    :latin_1 => cells[0] = "Am?lie"
+    :short => cells.truncate(cells.size - 1)
+    :long => cells.insert(1, "Part 2")
+    :over_the_limit => cells.grow_by(200, "x")
+  }
+
+  concat([stray.line(cells), "\n"]).replace("?", [0xe9])
+}
+
+test "no stray quote makes a report's row vanish" (lines: List<(Oddity, Stray)>) {
+  body = lines.flat_map(((oddity, stray)) => odd_line(report_row, oddity, stray))
+  expect report_file.read(concat([report_header, "\n", body])).map(row => row.line)
+    == List.filled_by(lines.size, i => i + 2)
+}
+
+test "a term sheet is refused where a stray quote opens, whatever else is odd about its rows" {
+  first =
+    odd_line(terms_row, each(:plain, :quoted_comma, :bad_date, :short, :long), :before(each(0..7)))
+  between = "{terms_row},\n".repeat(each(0, 1))
+  last = odd_line(
+    terms_row,
+    each(:plain, :quoted_comma, :bad_date, :short, :long, :over_the_limit),
+    each(Stray.no_quote, Stray.before(each(0..7)), Stray.after(each(0..7))),
+  )
+
+  expect refusal_of(concat([terms_header, "\n", first, between, last])).starts_with("400 line 2 ")
+}
+
+fn refusal_of(sheet: [u8]) -> Text {
+  _ = term_sheet.read(sheet) catch e { return "{e.status} {e.public_message()}" }
+  "it was read"
+}
+
+table InNote | text: Str {
+  word       | "late"
+  comma      | ","
+  quote      | "\"\""
+  line_feed  | "\n"
+  cr_lf      | "\r\n"
+  cr         | "\r"
+}
+
+type Note = List<InNote> where it.size <= 4
+type Notes = List<Note> where 1 <= it.size <= 3
+
+// Whether a row that ends with these quoted cells may stand, in a file with two columns for them.
+fn may_stand(notes: Notes) -> Bool {
+  notes.size == 2
+    and notes.all(note => not note.has(:comma) or note.all(it => it is :word | :comma | :quote))
+}
+
+fn quoted(notes: Notes) -> Text {
+  notes.map(note => "\"{note.map(it => it.text).join("")}\"").join(",")
+}
+
+test "a grant may run over several lines just as README.md says" (notes: Notes) {
+  sheet = "{terms_header},more\n{terms_row},{quoted(notes)}"
+  if may_stand(notes) {
+    expect term_sheet.read(sheet) == [Term { line: 2, grant: grant() }]
+  } else {
+    expect refusal_of(sheet).starts_with("400 line 2 ")
+  }
+}
+
+test "an airing may run over several lines just as README.md says" (notes: Notes) {
+  row = "{report_row},{quoted(notes)}"
+  rows = report_file.read("{report_header},more\n{row}")
+  if may_stand(notes) {
+    expect rows == [Row { line: 2, reading: :airing(airing()) }]
+    return
+  }
+
+  var rejected = List<(Int, Text)>()
+  for index, line in row.lines() {
+    if not line.is_blank() { rejected.push((index + 2, line.trim_end())) }
+  }
+
+  expect rows.map(it => it.line) == rejected.map(it => it.0)
+  for at, it in rows {
+    expect it.reading is :flawed(_, text) and text == rejected[at].1
+  }
 }

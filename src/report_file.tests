@@ -45,6 +45,13 @@ test "a row in another encoding spoils only itself" {
   ]
 }
 
+test "a row in another encoding may run over several lines like any other" {
+  expect read(concat([header, "\"Am", [0xe9], "lie\nReturns\",FR,tv,2027-03-15\n", good_row])) == [
+    Row { line: 2, reading: :flawed(:not_utf8, "\"Am\u{fffd}lie\nReturns\",FR,tv,2027-03-15") },
+    good_row_at(4),
+  ]
+}
+
 test "a CR at the end of the file ends its last line" {
   first_row = each("\"", "a")
   last_rows = each("Night Train,FR,tv,2027-03-15\r", "{good_row}\r")

@@ -92,8 +92,13 @@ test "a cell gives just the names that it lists, however they're separated" (gap
   var list = copy listed[0]
   for i, gap in gaps { list.add("{gap.text()}{listed[i + 1]}") }
 
-  terms = read("{header}A,\"{list}\",\"{list}\",2027-01-01,2027-07-01,no")
-  expect terms.map(term => (term.grant.territories.texts, term.grant.media.texts))
+  var sheet = "{header}A,\"{list}\",\"{list}\",2027-01-01,2027-07-01,no"
+  if list.has(',') and (list.has('\n') or list.has('\r')) {
+    expect refusal_of(sheet).starts_with("400 line 2 ")
+    sheet = sheet.replace(list, list.replace(",", ";"))
+  }
+
+  expect read(sheet).map(term => (term.grant.territories.texts, term.grant.media.texts))
     == [(listed, listed)]
 }
 
@@ -104,4 +109,9 @@ test "two ignored columns may have the same heading" {
 
 test "a line of spaces isn't a grant" {
   expect read("{header} \t\n{good_row}") == [Term { line: 3, grant: grant() }]
+}
+
+test "a blank row is skipped only if it keeps the rule for several lines" {
+  expect read("{header}\"\n\",,,,,\n{good_row}") == [Term { line: 4, grant: grant() }]
+  expect refusal_of("{header}\"\n\"\n{good_row}").starts_with("400 line 2 ")
 }
