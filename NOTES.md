@@ -18,6 +18,7 @@
 12. A move changes only that one grant's end. Its other terms, the signed document, the licensee, other grants and stored reports stay as they were.
 13. No end that a grant has had is ever lost from its history.
 14. A request to move an end that doesn't get 200 changes nothing. But if the disk fails or the server stops while a move is being saved, it may be saved, whole, without its 200. Sending it again is safe.
+15. No stray quote makes a row vanish: it's stored or counted, or its whole file is refused.
 
 ## Other rules
 - An open contract's grants cover any broadcaster's row, even if they're exclusive.
@@ -41,7 +42,8 @@
 - A refused contract's document isn't saved, unless the contract, naming or move that it's refused for was stored during its upload. Then it's deleted at once. If the disk won't delete it, or an upload is cut short while it's being saved, the file can stay in data/blobs until the next start at which the store has a contract. After a power loss during an upload, it can stay for good. No row or route leads to it.
 - Sending the same document and term sheet again returns the stored contract with 200, unless the upload names a licensee that isn't that contract's present one.
 - A report's row that can't be read is rejected by itself, and is listed as it was sent. A line that's empty or has only spaces isn't a row. A bad header refuses the whole report with 400.
-- A quoted cell can't hold a copy of a whole row on a line of its own. If two lines of a quoted row each have a cell for every column, with a date under `start` or `air_date`, the quotes are taken to be stray. A term sheet is then refused, and each of those lines of a report is read by itself.
+- Lines end with LF or CR LF. A lone CR inside quotes starts no new line, but counts as a line break in README.md's rule for rows of several lines. A report's line that breaks the rule that way is one `not_csv` row.
+- A term sheet's mistake is named by the line on which its row starts.
 - A script is told how many of its rows were accepted, but not which or why. So a report of one row does tell it whether it may air that, under its own contract or an open one.
 - Identical rows in a report are separate airings. Rows aren't compared with those of other reports.
 - A report's form and file are read before the report that `replaces` names is looked up, so a 400 comes before a 404 or a 409. `replaces` gets 400 if it's sent twice, or as a file.

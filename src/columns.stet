@@ -1,5 +1,4 @@
 // What term sheets and reports have in common as CSV files.
-import time { Date }
 
 pub const max_columns = 200
 
@@ -12,20 +11,11 @@ pub fn find(header: [Text], name: Str) -> Size {
   headings.find_where(heading => heading == name) else fail BadColumn.missing
 }
 
-const around_date = ascii_set(" \t\r\"")
-
-// Whether `text`, which was read as one row, is really several that two stray quotes have joined.
-// That's valid CSV, so it's told from a cell with line breaks by having two lines that each look
-// like a whole row: they have `width` cells, and a date at `date_at`.
-pub fn joins_rows(text: [u8], width: Size, date_at: Size) -> Bool {
-  var whole_rows = 0
-  for line in text.split('\n') {
-    if line.count(byte => byte == ',') == width - 1
-        and line.split(',').get(date_at) is some(cell)
-        and Date.parse(cell.trim_chars(around_date)) is not none {
-      whole_rows += 1
-    }
-  }
-
-  whole_rows > 1
+// Whether a row has a line break that it may not have, so that its quotes are taken to be stray. A
+// whole row that they'd swallowed would leave commas in such a cell, or else too many cells.
+pub fn joins_rows(cells: [Text], width: Size) -> Bool {
+  cells.any(cell => has_line_break(cell) and (cells.size != width or cell.has(',')))
 }
+
+// A CR counts by itself too, since some programs end their rows with one.
+fn has_line_break(cell: Str) -> Bool { cell.has('\n') or cell.has('\r') }

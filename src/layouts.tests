@@ -202,7 +202,7 @@ test "an airing may run over several lines just as README.md says" (notes: Notes
 
   var rejected = List<(Int, Text)>()
   for index, line in row.lines() {
-    if not line.is_blank() { rejected.push((index + 2, line.trim_end())) }
+    if not line.is_empty() { rejected.push((index + 2, line.trim_end())) }
   }
 
   expect rows.map(it => it.line) == rejected.map(it => it.0)

@@ -42,7 +42,7 @@ pub fn read(sent: [u8]) -> List<Row> {
   layout = read_header(reader.row)
   var rows = List<Row>()
   while next_row(edit reader, file, edit at) is some(outcome) {
-    if columns.joins_rows(reader.raw_lines(), layout.width, layout.air_date) {
+    if joins_rows(outcome, reader, layout.width) {
       add_each_line(edit rows, reader.raw_lines(), reader.line, layout)
     } else {
       add_row(edit rows, reader.line, reading_of(outcome, reader, layout))
@@ -60,6 +60,18 @@ fn new_reader(file: [u8]) -> csv.LineReader {
   reader.reread_after_error = true
   reader.max_row_bytes = file.size
   reader
+}
+
+fn joins_rows(outcome: csv.LineResult, reader: csv.LineReader, width: Size) -> Bool {
+  if outcome is :row { return columns.joins_rows(reader.row, width) }
+  if not reader.raw_lines().trim_end().has('\n') { return false }
+
+  // An invalid row comes without its cells, but has some if it's only in another encoding.
+  text = reader.raw_lines().utf8_lossy()
+  var mended = csv.reader(text, ',')
+  mended.max_cells = max_columns
+  _ = mended.next() catch _ { return true }
+  columns.joins_rows(mended.row, width)
 }
 
 // Reads each line as a row by itself, whatever quotes it leaves open.
@@ -137,6 +149,9 @@ fn bad_header(reason: error.Sentence) -> error.Error {
 fn read_airing(outcome: csv.LineResult, cells: [Text], layout: Layout) -> Airing {
   if outcome is :invalid(kind) { fail flaw_for(kind) }
   if cells.size != layout.width { fail Flaw.wrong_cell_count }
+
+  // Only an LF starts a new line, so rows that are joined across a lone CR can't be parted.
+  if columns.joins_rows(cells, layout.width) { fail Flaw.not_csv }
   Airing {
     title: Name.read(cells[layout.title]) catch _ { fail Flaw.bad_title },
     territory: Name.read(cells[layout.territory]) catch _ { fail Flaw.bad_territory },

@@ -33,14 +33,13 @@ pub fn read(file: [u8]) -> List<Term> {
   }
 
   text = file.utf8() else fail mistake("the term sheet isn't UTF-8 text")
-  read_rows(text) catch csv.ParseError(e) { fail mistake_on(e.line, e.kind.message()) }
-}
-
-fn read_rows(text: Str) -> List<Term> {
   var rows = csv.reader(text, ','), terms = List<Term>()
   rows.max_cells = max_columns
-  layout = if next_row(edit rows) { read_header(rows.row) } else { read_header([]) }
+  while next_row(edit rows) and is_blank(rows.row) {}
+  layout = read_header(rows.row)
   while next_row(edit rows) {
+    if columns.joins_rows(rows.row, layout.width) { fail joined_rows_on(rows.line) }
+    if is_blank(rows.row) { continue }
     if terms.size == max_grants {
       fail error.new(413, "a term sheet may have at most {max_grants} grants")
     }
@@ -52,14 +51,13 @@ fn read_rows(text: Str) -> List<Term> {
   terms
 }
 
-// Skips the empty rows, which a spreadsheet saves as lines of commas.
+// A mistake is put on the line where its row starts, since a stray quote there only shows later.
 fn next_row(edit rows: csv.Reader) -> Bool {
-  while rows.next() {
-    if rows.row.any(cell => not cell.is_blank()) { return true }
-  }
-
-  false
+  rows.next() catch e { fail mistake_on(rows.line, e.kind.message()) }
 }
+
+// A spreadsheet saves an empty row as a line of commas.
+fn is_blank(cells: [Text]) -> Bool { cells.all(cell => cell.is_blank()) }
 
 fn read_header(header: [Text]) -> Layout {
   Layout {
@@ -83,10 +81,6 @@ fn find_column(header: [Text], name: Literal) -> Size {
 }
 
 fn read_grant(cells: [Text], layout: Layout, line: Int) -> Grant {
-  if columns.joins_rows(cells.join(","), layout.width, layout.start) {
-    fail mistake_on(line, "a quote isn't closed until a later row")
-  }
-
   if cells.size != layout.width {
     fail mistake_on(line, "the row doesn't have one cell for each column")
   }
@@ -141,4 +135,9 @@ fn mistake(reason: error.Sentence) -> error.Error { error.bad_request(reason, co
 
 fn mistake_on(line: Int, reason: error.Sentence) -> error.Error {
   mistake("line {line} of the term sheet: {reason}")
+}
+
+fn joined_rows_on(line: Int) -> error.Error {
+  rule: error.Sentence = "one cell for each column, and no cell with both a line break and a comma"
+  mistake_on(line, "a quote may be stray, since a row of several lines must have {rule}")
 }
