@@ -126,6 +126,29 @@ fn Office.break_lines_in_notes(self) {
   }
 }
 
+fn Office.leave_a_quote_open_in_the_header(self) {
+  sheet = """
+    title,territories,media,start,end,exclusive,"notes
+    H1,FR,tv,2027-01-01,2028-01-01,yes,
+    H2,FR,tv,2027-01-01,2028-01-01,yes,12"
+    H3,FR,tv,2027-01-01,2028-01-01,yes,
+    """
+
+  expect is_error(@send_terms(sheet), 400, "bad_terms")
+  expect ["H1", "H2", "H3"].all(title => @search(title).is_empty())
+
+  file = """
+    title,territory,medium,air_date,"notes
+    H1,FR,tv,2027-03-01,
+    H2,FR,tv,2027-03-01,12"
+    H3,FR,tv,2027-03-01,
+    """
+
+  listed = @manager.get("/reports").body
+  expect is_error(send_report_file(@arte.script, file), 400, "bad_header")
+  expect @manager.get("/reports").body == listed
+}
+
 test "no slip sells a right twice, hides a row or goes unnoticed" with scenarios {
   with_server(() => {
     manager = log_in("admin")
@@ -140,5 +163,6 @@ test "no slip sells a right twice, hides a row or goes unnoticed" with scenarios
     office.break_lines_in_cells()
     office.join_airings_by_quotes()
     office.break_lines_in_notes()
+    office.leave_a_quote_open_in_the_header()
   })
 }
