@@ -161,6 +161,35 @@ fn refusal_of(sheet: [u8]) -> Text {
   "it was read"
 }
 
+// Returns a file whose header opens a quote, which the header's own next line or a row may close.
+fn with_open_header(header: Str, row: Str) -> Text {
+  opens = Stray.before(each(0..7)).line(cells_of(header))
+  closes = each("s\"", each(Stray.no_quote, Stray.after(each(0..7))).line(cells_of("{row},")))
+  (between, after) = (List.filled(each(0, 1), "{row},"), List.filled(each(0, 1), "{row},"))
+  ending = each("\n", "\r\n", "\r")
+  each("", ending) + ([opens] + between + [closes] + after).join(ending)
+}
+
+test "a file whose header isn't on one line is refused, wherever its quote closes" {
+  if each(false, true) {
+    expect term_sheet.read(with_open_header(terms_header, terms_row)) fails error.Error {
+      status: 400,
+      ..,
+    }
+  } else {
+    expect report_file.read(with_open_header(report_header, report_row)) fails error.Error {
+      status: 400,
+      ..,
+    }
+  }
+}
+
+test "a heading may be quoted, and have a comma" {
+  expect term_sheet.read("{terms_header},\"fee, net\"\r\n{terms_row},,").size == 1
+  expect report_file.read("{report_header},\"fee, net\"\r\n{report_row},,")
+    == [Row { line: 2, reading: :airing(airing()) }]
+}
+
 table InNote | text: Str {
   word       | "late"
   comma      | ","
