@@ -42,7 +42,7 @@
 - A refused contract's document isn't saved, unless the contract, naming or move that it's refused for was stored during its upload. Then it's deleted at once. If the disk won't delete it, or an upload is cut short while it's being saved, the file can stay in data/blobs until the next start at which the store has a contract. After a power loss during an upload, it can stay for good. No row or route leads to it.
 - Sending the same document and term sheet again returns the stored contract with 200, unless the upload names a licensee that isn't that contract's present one.
 - A report's row that can't be read is rejected by itself, and is listed as it was sent. A line that's empty or has only spaces isn't a row. A bad header refuses the whole report with 400.
-- Lines end with LF or CR LF. A lone CR inside quotes starts no new line, but counts as a line break in README.md's rule for rows of several lines. A report's line that breaks the rule that way is one `not_csv` row.
+- Lines end with LF or CR LF. A lone CR inside quotes starts no new line, but counts as a line break in README.md's rules for headers and for rows of several lines. A report's line that breaks the second that way is one `not_csv` row.
 - A term sheet's mistake is named by the line on which its row starts.
 - A script is told how many of its rows were accepted, but not which or why. So a report of one row does tell it whether it may air that, under its own contract or an open one.
 - Identical rows in a report are separate airings. Rows aren't compared with those of other reports.

@@ -121,6 +121,8 @@ Term sheets and reports are CSV in UTF-8, with the columns shown above, in any o
 
 **A row may run over several lines only if it has one cell for each column, and no cell holds both a line break and a comma.** If quotes join lines into any other row, a term sheet gets 400 `bad_terms`, naming the line where that row starts, and each of those lines of a report is read by itself. That turns away some valid CSV, even a term sheet that was stored before, so use semicolons in a cell of several lines. A row that keeps the rule is one row, whatever its quotes were meant for.
 
+**A header must be on one line.** Otherwise a term sheet gets 400 `bad_terms`, and a report gets 400 `bad_header`.
+
 A contract's upload may take 50 MiB, of which the term sheet may take 5 MiB and have 5,000 grants. A report's may take 20 MiB and have 100,000 rows. The largest uploads take a few seconds, during which other writes may wait. They take longer if one title has thousands of grants, since each row or new grant is compared with all of its title's. With 5,000, a report of 100,000 rows for that title can take 15 seconds, and so can its list of breaches. If a contract, a naming or a move changes a title's grants while a report is being judged, that title's rows are judged again as they're stored. An upload whose write takes over 10 seconds gets 503 if other writes are waiting.
 
 ## What's proved, and what's tested
@@ -153,7 +155,7 @@ The proofs take the store library's word for how its tables work. They're about 
 - A report with `replaces` gets the outcome in the table under "Correcting a report". With or without it, a script is never answered with another broadcaster's report.
 
 **Only tested:**
-- Reading the CSV files into grants and rows, so that no row is skipped or read twice. src/layouts.tests puts a stray quote in any cell of sound and flawed rows.
+- Reading the CSV files into grants and rows, so that no row is skipped or read twice. src/layouts.tests puts a stray quote in any cell of a header, and of sound and flawed rows.
 - Which spellings count as the same name.
 - That the signed document is kept, and downloads as it was uploaded. The proofs cover only the contract's record of it.
 - That the routes accept valid uploads, pass the right files, hashes, broadcaster, `licensee`, `replaces`, grant and `end` to the proved code, and word its answers truly. src/routes.tests sends generated uploads to the server, with unreadable rows, repeats, namings, moves, corrections and power losses. It compares the replies, the list of grants and the downloads with a plain model of the spec, down to each row's grant or reason.

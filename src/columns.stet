@@ -17,5 +17,7 @@ pub fn joins_rows(cells: [Text], width: Size) -> Bool {
   cells.any(cell => has_line_break(cell) and (cells.size != width or cell.has(',')))
 }
 
+pub fn is_on_one_line(cells: [Text]) -> Bool { not cells.any(cell => has_line_break(cell)) }
+
 // A CR counts by itself too, since some programs end their rows with one.
 fn has_line_break(cell: Str) -> Bool { cell.has('\n') or cell.has('\r') }

@@ -124,6 +124,10 @@ fn next_row(
 }
 
 fn read_header(header: [Text]) -> Layout {
+  if not columns.is_on_one_line(header) {
+    fail bad_header("the report's header must be on one line")
+  }
+
   Layout {
     title: find_column(header, "title"),
     territory: find_column(header, "territory"),

@@ -35,7 +35,14 @@ pub fn read(file: [u8]) -> List<Term> {
   text = file.utf8() else fail mistake("the term sheet isn't UTF-8 text")
   var rows = csv.reader(text, ','), terms = List<Term>()
   rows.max_cells = max_columns
-  while next_row(edit rows) and is_blank(rows.row) {}
+  while next_row(edit rows) {
+    if not columns.is_on_one_line(rows.row) {
+      fail mistake_on(rows.line, "the header must be on one line")
+    }
+
+    if not is_blank(rows.row) { break }
+  }
+
   layout = read_header(rows.row)
   while next_row(edit rows) {
     if columns.joins_rows(rows.row, layout.width) { fail joined_rows_on(rows.line) }
