@@ -1,6 +1,7 @@
 // Follows the slips that people make in names, files and forms through one server. Each step builds
 // on those before it.
 import csv
+import multipart { Part }
 import server/scenarios { Reply, TestClient }
 import ./scenes {
   add_broadcaster, add_script, log_in, post_form, send_contract, send_report, send_report_file,
@@ -149,6 +150,42 @@ fn Office.leave_a_quote_open_in_the_header(self) {
   expect @manager.get("/reports").body == listed
 }
 
+fn Office.misname_a_licensee(self) {
+  files: List<Part> = [
+    :file("contract", "signed.pdf", "", "signed"),
+    :file("terms", "terms.csv", "", "{terms_header}Late,FR,tv,2027-01-01,2028-01-01,yes,"),
+  ]
+
+  for refused in [
+    post_form(@manager, "/contracts", files + [:field("licencee", @arte.id)]),
+    post_form(@manager, "/contracts?licensee={@arte.id}", files),
+    post_form(@manager, "/contracts", files + [:file("annex", "annex.pdf", "", "more")]),
+  ] {
+    expect is_error(refused, 400, "unknown_field")
+  }
+
+  expect post_form(@manager, "/contracts", files + [:field("licensee", @arte.id)]).status() == 201
+}
+
+fn Office.misname_a_correction(self) {
+  file = "{report_header}Late,FR,tv,2027-03-01,"
+  stored = send_report_file(@arte.script, file)
+  expect stored.int_at("accepted") == 1
+
+  (id, mended) = (stored.text_at("id"), file.replace("03-01", "03-02"))
+  (same, other) = (Part.file("report", "a.csv", "", file), Part.file("report", "a.csv", "", mended))
+  for refused in [
+    post_form(@arte.script, "/reports", [other, :field("replace", id)]),
+    post_form(@arte.script, "/reports?replaces={id}", [other]),
+    post_form(@arte.script, "/reports", [other, :file("report2", "b.csv", "", file)]),
+    post_form(@arte.script, "/reports", [same, :field("note", "")]),
+  ] {
+    expect is_error(refused, 400, "unknown_field")
+  }
+
+  expect @manager.get("/reports?broadcaster={@arte.id}").json_at("reports.0") == stored.body
+}
+
 test "no slip sells a right twice, hides a row or goes unnoticed" with scenarios {
   with_server(() => {
     manager = log_in("admin")
@@ -164,5 +201,7 @@ test "no slip sells a right twice, hides a row or goes unnoticed" with scenarios
     office.join_airings_by_quotes()
     office.break_lines_in_notes()
     office.leave_a_quote_open_in_the_header()
+    office.misname_a_licensee()
+    office.misname_a_correction()
   })
 }
