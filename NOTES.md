@@ -38,6 +38,7 @@
 - A grant's end has to be after its start, and `exclusive` can't be left blank. The first such mistake refuses the whole contract with 400.
 - One grant that collides refuses its whole contract. A new exclusive grant collides with a stored one even if that isn't exclusive.
 - The grants of one term sheet can't collide with each other. A refusal lists each line that collides with a stored grant, or with an earlier line that isn't itself listed, so the sheet would be accepted without them. If a listed line is mended and not removed, the sheet may be refused again. It names one collision for each, and leaves out `with_contract` if the other grant is in the same sheet.
+- An upload that has its files also gets `unknown_field` for a text field with a file's name, and for any file input that was left empty. Other routes ignore a URL's unknown parameters.
 - The signed document may be any file that isn't empty. Each manager may store 100 GiB of them.
 - A refused contract's document isn't saved, unless the contract, naming or move that it's refused for was stored during its upload. Then it's deleted at once. If the disk won't delete it, or an upload is cut short while it's being saved, the file can stay in data/blobs until the next start at which the store has a contract. After a power loss during an upload, it can stay for good. No row or route leads to it.
 - Sending the same document and term sheet again returns the stored contract with 200, unless the upload names a licensee that isn't that contract's present one.

@@ -117,6 +117,8 @@ Callers send their token or key as a bearer token. A list takes `limit` (up to 2
 | `GET /managers` | manager | Lists the managers |
 | `POST /managers`, `DELETE /managers/:id` | admin | Adds one by `name` and `password`, or disables one |
 
+`POST /contracts` takes only `contract`, `terms` and `licensee`, and `POST /reports` only `report` and `replaces`. Any other field or file in the form, even an empty one, and any parameter in the URL, gets 400 `unknown_field`. That comes before a repeat's 200, a 404 or a 409.
+
 Term sheets and reports are CSV in UTF-8, with the columns shown above, in any order. Other columns are ignored, up to 200 in all. Dates are written as 2027-03-01, and a window includes its `start` but not its `end`.
 
 **A row may run over several lines only if it has one cell for each column, and no cell holds both a line break and a comma.** If quotes join lines into any other row, a term sheet gets 400 `bad_terms`, naming the line where that row starts, and each of those lines of a report is read by itself. That turns away some valid CSV, even a term sheet that was stored before, so use semicolons in a cell of several lines. A row that keeps the rule is one row, whatever its quotes were meant for.
@@ -156,6 +158,7 @@ The proofs take the store library's word for how its tables work. They're about 
 
 **Only tested:**
 - Reading the CSV files into grants and rows, so that no row is skipped or read twice. src/layouts.tests puts a stray quote in any cell of a header, and of sound and flawed rows.
+- That an upload with any other field, file or parameter is refused.
 - Which spellings count as the same name.
 - That the signed document is kept, and downloads as it was uploaded. The proofs cover only the contract's record of it.
 - That the routes accept valid uploads, pass the right files, hashes, broadcaster, `licensee`, `replaces`, grant and `end` to the proved code, and word its answers truly. src/routes.tests sends generated uploads to the server, with unreadable rows, repeats, namings, moves, corrections and power losses. It compares the replies, the list of grants and the downloads with a plain model of the spec, down to each row's grant or reason.

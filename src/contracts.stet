@@ -1,7 +1,6 @@
 // The routes for signed contracts, their term sheets, their licensees and their grants' ends.
 import error
 import json { Json }
-import multipart
 import streams
 import time { Date }
 import server/attachments
@@ -65,7 +64,8 @@ fn view(registry: Registry, id: Str) -> ContractView {
   }
 }
 
-fn upload(manager: SignedIn<Text>, request: Request, form: multipart.Form) -> Response {
+fn upload(manager: SignedIn<Text>, request: Request, body: http.Body) -> Response {
+  form = uploads.read_form(request, body, files: ["contract", "terms"], text: "licensee")
   (document, sheet) = (uploads.file_in(form, "contract"), uploads.file_in(form, "terms"))
   licensee = uploads.text_in(form, "licensee")
   (terms, hashes) = request.compute(() => {

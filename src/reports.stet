@@ -1,7 +1,6 @@
 // The routes for usage reports, which broadcasters' scripts send and managers read.
 import error
 import json { Json }
-import multipart
 import server/api_keys
 import server/http { Request, Response, SignedIn }
 import server/rate
@@ -67,7 +66,7 @@ fn view(log: ReportLog, id: Str, report: Report) -> ReportView {
   }
 }
 
-fn upload(script: SignedIn<Text>, request: Request, form: http.Later<multipart.Form>) -> Response {
+fn upload(script: SignedIn<Text>, request: Request, body: http.Body) -> Response {
   broadcaster = api_keys.team_of(database.members(), script)
     else fail error.new(401, "the key has been revoked")
   rate.enforce(reports_per_broadcaster, broadcaster)
@@ -75,7 +74,7 @@ fn upload(script: SignedIn<Text>, request: Request, form: http.Later<multipart.F
   // All of a broadcaster's keys are one tenant. Reading the form copies its file, so that waits
   // too.
   slots.run_when_free("reports", () => max_reports_at_once, 5m, max_per_tenant: 1, () => {
-    sent = form.read()
+    sent = uploads.read_form(request, body, files: ["report"], text: "replaces")
     replaces = uploads.text_in(sent, "replaces")
     judge_and_store(script, request, broadcaster, uploads.file_in(sent, "report"), replaces)
   }) else fail error.unavailable("too many reports are waiting", code: "busy")
