@@ -2,7 +2,8 @@
 // on those before it.
 import csv
 import multipart { Part }
-import server/scenarios { Reply, TestClient }
+import tasks
+import server/scenarios { Reply, TestClient, kill, start }
 import ./scenes {
   add_broadcaster, add_script, log_in, post_form, send_contract, send_report, send_report_file,
   with_server,
@@ -186,6 +187,24 @@ fn Office.misname_a_correction(self) {
   expect @manager.get("/reports?broadcaster={@arte.id}").json_at("reports.0") == stored.body
 }
 
+fn Office.check_arte_is_taken(self) {
+  for body in [`{"name":"Arte"}`, `{"name":" AR TE "}`] {
+    refused = @manager.post("/broadcasters", body)
+    expect is_error(refused, 409, "name_taken") and refused.text_at("broadcaster") == @arte.id
+  }
+}
+
+fn Office.add_a_broadcaster_again(self) {
+  @check_arte_is_taken()
+  kill()
+  start([])
+  @check_arte_is_taken()
+
+  replies = tasks.map_index(8, _ => @manager.post("/broadcasters", `{"name":"Arte 2"}`))
+  expect replies.count(reply => reply.status() == 201) == 1
+  expect replies.count(reply => is_error(reply, 409, "name_taken")) == 7
+}
+
 test "no slip sells a right twice, hides a row or goes unnoticed" with scenarios {
   with_server(() => {
     manager = log_in("admin")
@@ -203,5 +222,6 @@ test "no slip sells a right twice, hides a row or goes unnoticed" with scenarios
     office.leave_a_quote_open_in_the_header()
     office.misname_a_licensee()
     office.misname_a_correction()
+    office.add_a_broadcaster_again()
   })
 }

@@ -162,6 +162,11 @@ wait $server
 
 # Two broadcasters are called Arte. "Spider Man" is the first's, and "SpiderMan" is the second's.
 open_store spaced_store
+call 409 "$manager" /broadcasters -H 'Content-Type: application/json' -d '{"name":"Arte"}'
+same "$(field error)" name_taken
+grep -q "\"id\":\"$(field broadcaster)\"" "$old/replies/broadcasters"
+call 201 "$manager" /broadcasters -H 'Content-Type: application/json' -d '{"name":"ZDF"}'
+
 call 200 "$manager" "/grants?title=spider+man"
 same "$(grep -o '"title":"[^"]*"' reply | tr '\n' ' ')" '"title":"Spider Man" "title":"SpiderMan" '
 first=$(field contract) arte=$(field licensee) second=066480731868f83037f52d6ec206d772
