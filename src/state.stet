@@ -1,6 +1,7 @@
 // The stored data, and the rules that every change to it has to follow.
 import server/saved_state { Tx }
 import server/store
+import ./names
 import ./registry { GrantKey, Grants, Registry, find_collision, is_sound }
 import ./report_log { ReportLog, RowKey }
 import ./rights { Airing, licenses }
@@ -137,6 +138,7 @@ pub State is saved_state.Stored {
     // Like each `proved require` above, these are proved of every route, including any that's added
     // later. The proofs below show that a new store starts out this way.
     if not tx.skips_proof {
+      proved require if before.has_distinct_names() { after.has_distinct_names() }
       proved require if is_sound(before.registry.grants) { is_sound(grants) }
       proved require if before.log.notes_last_airings() { log.notes_last_airings() }
       proved require if before.has_only_licensed_usage() and before.log.notes_last_airings() {
@@ -151,11 +153,24 @@ pub State is saved_state.Stored {
   }
 }
 
+// Whether no two broadcasters' names match, as titles do.
+spec fn State.has_distinct_names(self) -> Bool {
+  every a: Text {
+    every b: Text {
+      if a != b and @broadcasters.row(a) is some(first) and @broadcasters.row(b) is some(second) {
+        names.key_of(first.name) != names.key_of(second.name)
+      }
+    }
+  }
+}
+
 spec fn State.has_only_licensed_usage(self) -> Bool {
   every key: RowKey {
     if @log.usage.row(key) is some(used) { is_licensed(used, @registry.grants) }
   }
 }
+
+pub proof fn a_new_store_has_distinct_names() { claim State {}.has_distinct_names() }
 
 pub proof fn a_new_store_is_sound() { claim is_sound(State {}.registry.grants) }
 
