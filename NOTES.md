@@ -19,6 +19,7 @@
 13. No end that a grant has had is ever lost from its history.
 14. A request to move an end that doesn't get 200 changes nothing. But if the disk fails or the server stops while a move is being saved, it may be saved, whole, without its 200. Sending it again is safe.
 15. No stray quote makes a row vanish: it's stored or counted, or its whole file is refused.
+16. No broadcaster is added under a name that a stored one has.
 
 ## Other rules
 - An open contract's grants cover any broadcaster's row, even if they're exclusive.

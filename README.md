@@ -31,6 +31,8 @@ Then give a broadcaster a key, send a report with it, and download the rejected 
 ## Matching names
 Spacing never counts in a title, a territory, a medium or a search. So "Spider Man" is "SpiderMan", and two films called "Black Bird" and "Blackbird" are taken for one. Nor do case and look-alike quotes, dashes or letters count, and NOTES.md lists those. Names are shown as they were written.
 
+Broadcasters' names match in the same way. Adding one whose name is stored gets 409 `name_taken`, with the stored one's id as `broadcaster`.
+
 ## Naming a licensee
 A contract has only one licensee, which is the broadcaster that bought it, and that goes for all of its grants. Until one is named the contract is *open*, and covers any broadcaster's airings, even if it's exclusive. To name one at upload, add `-F licensee=$ARTE`. To find the open grants, and name or correct a licensee later:
 
@@ -92,7 +94,7 @@ The first start on data from before ends could move reads every accepted row, to
 
 Names in data that an earlier build stored are matched today's way from the first start. Back it up first, since an earlier build won't open it afterward.
 
-Earlier verdicts stand. Two stored grants that now collide, such as exclusive ones for "Spider Man" and "SpiderMan", both stay. Nothing points them out, but a search for either title finds both. Each still covers airings, and keeps out new grants.
+Earlier verdicts stand. Two stored grants that now collide, such as exclusive ones for "Spider Man" and "SpiderMan", both stay. Nothing points them out, but a search for either title finds both. Each still covers airings, and keeps out new grants. Broadcasters that were stored under one name also all stay and keep working, and `name_taken` gives any one of them.
 
 ## Routes
 Callers send their token or key as a bearer token. A list takes `limit` (up to 200), and `from`, which is the previous page's `next`.
@@ -128,7 +130,7 @@ Term sheets and reports are CSV in UTF-8, with the columns shown above, in any o
 A contract's upload may take 50 MiB, of which the term sheet may take 5 MiB and have 5,000 grants. A report's may take 20 MiB and have 100,000 rows. The largest uploads take a few seconds, during which other writes may wait. They take longer if one title has thousands of grants, since each row or new grant is compared with all of its title's. With 5,000, a report of 100,000 rows for that title can take 15 seconds, and so can its list of breaches. If a contract, a naming or a move changes a title's grants while a report is being judged, that title's rows are judged again as they're stored. An upload whose write takes over 10 seconds gets 503 if other writes are waiting.
 
 ## What's proved, and what's tested
-The proofs are about a store that started empty, and about grants and rows as they were read from their files. Reading the files, and upgrading an earlier build's data, are only tested. That upgrade can leave two grants that collide.
+The proofs are about a store that started empty, and about grants and rows as they were read from their files. Reading the files, and upgrading an earlier build's data, are only tested. That upgrade can leave two grants that collide, or two broadcasters with one name.
 
 The proofs take the store library's word for how its tables work. They're about calls that finish, and a change that panics saves nothing.
 
@@ -136,6 +138,7 @@ The proofs take the store library's word for how its tables work. They're about 
 - No two stored grants share a title, a medium, a territory and a day if either is exclusive. So an airing under an exclusive grant is licensed by no other.
 - Each accepted row is recorded under a stored grant that covers it, even after that grant's end has moved.
 - No row is accepted under a contract that's another broadcaster's when its report is stored.
+- No broadcaster is added under a name that matches a stored one's.
 - A licensee is a stored broadcaster, and each naming goes at the end of a stored contract's history.
 - Each report has exactly as many stored rows, accepted and rejected, as its counts say, and no row is stored without its report.
 - Each grant belongs to a stored contract.
@@ -164,7 +167,7 @@ The proofs take the store library's word for how its tables work. They're about 
 - That the routes accept valid uploads, pass the right files, hashes, broadcaster, `licensee`, `replaces`, grant and `end` to the proved code, and word its answers truly. src/routes.tests sends generated uploads to the server, with unreadable rows, repeats, namings, moves, corrections and power losses. It compares the replies, the list of grants and the downloads with a plain model of the spec, down to each row's grant or reason.
 - That an earlier build's data opens, reads back as it was, and is matched the new way. test/upgrade.sh starts the built server on four such stores. Finding the last airings in its rows is only tested too, and on such a store the refusal `accepted_usage` rests on that.
 - What the histories show of namings and moves, including who made each and when.
-- Which rows are breaches, and the replies `unknown_licensee` and `different_licensee`.
+- Which rows are breaches, and the replies `unknown_licensee`, `different_licensee` and `name_taken`.
 - That a move gets `accepted_usage` only for an airing that it would leave out, and that one which gets 400, 404 or 409 changes nothing.
 - That lists leave out just the replaced reports, and that a report shows the right `replaces` and `replaced_by`.
 - That the ids of contracts and reports are in the order of storing, even after the clock goes back.

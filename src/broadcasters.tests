@@ -1,3 +1,4 @@
+import tasks
 import server/scenarios { anonymous, wait }
 import ./scenes { add_broadcaster, add_script, log_in, with_server }
 
@@ -20,6 +21,24 @@ test "broadcasters are listed in the order that they were added" with scenarios 
     second = admin.get("/broadcasters?from={first.text_at("next")}")
     expect first.text_at("broadcasters.0.name") == "Channel 9"
     expect second.text_at("broadcasters.0.name") == "Arte"
+  })
+}
+
+test "whatever fails, a name that's sent twice at once makes one broadcaster" with scenarios {
+  with_server(() => {
+    admin = log_in("admin")
+    bodies = [`{"name":"Channel 9"}`, `{"name":"channel9"}`]
+    replies = simulate(() => tasks.map_index(2, n => admin.post("/broadcasters", bodies[n])))
+
+    _ = admin.post("/broadcasters", bodies[0])
+    listed = admin.get("/broadcasters")
+    expect listed.int_at("broadcasters.size") == 1
+    for reply in replies {
+      if reply.end is :status(201) { expect reply.body == listed.json_at("broadcasters.0") }
+      if reply.end is :status(409) {
+        expect reply.text_at("broadcaster") == listed.text_at("broadcasters.0.id")
+      }
+    }
   })
 }
 

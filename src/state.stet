@@ -12,13 +12,46 @@ pub type BroadcasterName = Text
 
 pub data Broadcaster { name: BroadcasterName }
 
+pub data BroadcasterIndexes { name: store.Index<Text> }
+
+pub BroadcasterIndexes is store.Indexes<Text, Broadcaster> {
+  // The key isn't unique, since an earlier build may have stored several under one name.
+  fn add_keys(edit self, _id: Text, broadcaster: Broadcaster) {
+    @name.add(names.key_of(broadcaster.name))
+  }
+}
+
 pub type State {
-  pub broadcasters: store.Table<Text, Broadcaster> = store.Table(),
+  pub broadcasters: store.Table<Text, Broadcaster, store.InMemory, BroadcasterIndexes> =
+    store.Table(),
   pub registry: Registry = Registry(),
   pub log: ReportLog = ReportLog(),
 }
 
 pub State is store.Tables
+
+// Returns the id of a broadcaster, other than `except`, whose name matches `name` as titles do.
+pub fn State.find_namesake(self, name: Str, except: Str? = none) -> Text? {
+  claim if result is some(id) {
+    except != id
+      and @broadcasters.row(id) is some(found)
+      and names.key_of(found.name) == names.key_of(name)
+  }
+
+  claim if result is none {
+    every id: Text {
+      if except != id and @broadcasters.row(id) is some(other) {
+        names.key_of(other.name) != names.key_of(name)
+      }
+    }
+  }
+
+  for row in @broadcasters.all_with_key(it => it.name, names.key_of(name)) {
+    if except != row.key() { return row.key() }
+  }
+
+  none
+}
 
 pub const database = saved_state.Database<State>.new()
 
@@ -42,6 +75,13 @@ pub State is saved_state.Stored {
     kept_only_added_to =
       tx.keeps_rule("what's stored is never changed or removed", is_only_added_to)
     proved require kept_only_added_to
+
+    has_own_name = broadcasters.all_changes(before.broadcasters, (id, _, new) => {
+      new is some(added) and after.find_namesake(added.name, except: id) is none
+    })
+
+    kept_has_own_name = tx.keeps_rule("no broadcaster is added under another's name", has_own_name)
+    proved require kept_has_own_name
 
     only_end_moves = grants.all_changes(before.registry.grants, (_, was, new) => {
       earlier = was else return true
@@ -158,7 +198,9 @@ spec fn State.has_distinct_names(self) -> Bool {
   every a: Text {
     every b: Text {
       if a != b and @broadcasters.row(a) is some(first) and @broadcasters.row(b) is some(second) {
-        names.key_of(first.name) != names.key_of(second.name)
+        if names.key_of(first.name) returns one and names.key_of(second.name) returns other {
+          one != other
+        }
       }
     }
   }

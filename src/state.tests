@@ -62,3 +62,15 @@ test "the store keeps its broadcasters" {
   expect rule_broken_by(before, after => after.broadcasters.remove("a"))
     == "what's stored is never changed or removed"
 }
+
+test "the store refuses a broadcaster under another's name, and keeps those that share one" {
+  var before = State {}
+  for id in ["a", "b"] { before.broadcasters.insert(id, Broadcaster { name: "Arte" }) }
+  expect rule_broken_by(before, after => after.broadcasters.insert("c", Broadcaster {
+    name: "ZDF",
+  })) is none
+
+  twin = Broadcaster { name: each("Arte", " AR TE ", "Ａrte") }
+  expect rule_broken_by(before, after => after.broadcasters.insert("c", twin))
+    == "no broadcaster is added under another's name"
+}
