@@ -1,7 +1,7 @@
 # Notes
 
 ## Open questions about the spec
-- **May an end be moved back past an airing that was accepted under that grant?** The ticket allows any earlier end, but doesn't mention such airings, and rule 1 has accepted usage covered by its grant. So that move gets 409 `accepted_usage`, even if the airing's report has been replaced. The cost is that a deal that ended in March, but had a May airing accepted, can only be ended after that airing. Allowing the move would leave the airing accepted outside its window, on a day that could be sold again.
+- **Is a lone CR a line break in the rule for rows of several lines?** The ticket doesn't say. Some programs end their rows with one, and stray quotes could hide those rows, so it counts as one there and in a header. The cost is that a quoted cell with both a comma and a lone CR is turned away.
 
 ## Rules that must always hold
 1. A usage row is accepted if, and only if, one stored grant covers its title, territory, medium and air date, and that grant's contract is open or the broadcaster's own. The licensees that count are those when the report is stored, even if one changes during the upload. A window counts its start day, but not its end day. The ends that count are also those when the report is stored, and an accepted row stays covered by the grant that it's recorded under.
@@ -18,7 +18,7 @@
 12. A move changes only that one grant's end. Its other terms, the signed document, the licensee, other grants and stored reports stay as they were.
 13. No end that a grant has had is ever lost from its history.
 14. A request to move an end that doesn't get 200 changes nothing. But if the disk fails or the server stops while a move is being saved, it may be saved, whole, without its 200. Sending it again is safe.
-15. No stray quote makes a row vanish: it's stored or counted, or its whole file is refused.
+15. No stray quote makes a row vanish: it's stored or counted, or its whole file is refused. What counts as a row goes by README.md's rule for rows of several lines.
 16. No broadcaster is added under a name that a stored one has.
 
 ## Other rules
@@ -42,9 +42,9 @@
 - An upload that has its files also gets `unknown_field` for a text field with a file's name, and for any file input that was left empty. Other routes ignore a URL's unknown parameters.
 - The signed document may be any file that isn't empty. Each manager may store 100 GiB of them.
 - A refused contract's document isn't saved, unless the contract, naming or move that it's refused for was stored during its upload. Then it's deleted at once. If the disk won't delete it, or an upload is cut short while it's being saved, the file can stay in data/blobs until the next start at which the store has a contract. After a power loss during an upload, it can stay for good. No row or route leads to it.
-- Sending the same document and term sheet again returns the stored contract with 200, unless the upload names a licensee that isn't that contract's present one.
+- Sending the same document and term sheet again returns the stored contract with 200, unless the upload gets a 400, or names a licensee that isn't that contract's present one.
 - A report's row that can't be read is rejected by itself, and is listed as it was sent. A line that's empty or has only spaces isn't a row. A bad header refuses the whole report with 400.
-- Lines end with LF or CR LF. A lone CR inside quotes starts no new line, but counts as a line break in README.md's rules for headers and for rows of several lines. A report's line that breaks the second that way is one `not_csv` row.
+- Lines are numbered by their LFs. So a report's line that has both a comma and a lone CR in a quoted cell is one `not_csv` row.
 - A term sheet's mistake is named by the line on which its row starts.
 - A script is told how many of its rows were accepted, but not which or why. So a report of one row does tell it whether it may air that, under its own contract or an open one.
 - Identical rows in a report are separate airings. Rows aren't compared with those of other reports.

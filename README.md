@@ -31,6 +31,8 @@ Then give a broadcaster a key, send a report with it, and download the rejected 
 ## Matching names
 Spacing never counts in a title, a territory, a medium or a search. So "Spider Man" is "SpiderMan", and two films called "Black Bird" and "Blackbird" are taken for one. Nor do case and look-alike quotes, dashes or letters count, and NOTES.md lists those. Names are shown as they were written.
 
+No territory or medium contains another, so exclusive grants for "Worldwide", "FR" and "FR/DE" don't collide. A comma separates two of them, so "Korea, Republic of" is stored as "Korea" and "Republic of".
+
 Broadcasters' names match in the same way. Adding one whose name is stored gets 409 `name_taken`, with the stored one's id as `broadcaster`.
 
 ## Naming a licensee
@@ -59,7 +61,9 @@ Reports that are stored afterward go by the new end, and so do lists of breaches
 | The contract is unknown, or has no grant on that line | 404 |
 | `end` is missing, isn't a date or isn't after the grant's start | 400 |
 | The added days would share exclusive rights with another grant | 409 `collision`, naming one such grant as an upload's does |
-| An airing on or after the new end was accepted under this grant, even in a report that's been replaced | 409 `accepted_usage`, with the last one's `air_date`, `report` and `report_line`. The end can go back as far as the next day |
+| An airing on or after the new end was accepted under this grant, even a future one, or one in a report that's been replaced | 409 `accepted_usage`, with the last one's `air_date`, `report` and `report_line`. The end can go back as far as the next day |
+
+A replaced report's downloads still show its rows as accepted. So one wrong row can keep a grant from ever being ended before that row's date.
 
 ## Finding breaches
     curl $URL/reports/$REPORT/breaches.csv --oauth2-bearer $MANAGER
@@ -123,7 +127,7 @@ Callers send their token or key as a bearer token. A list takes `limit` (up to 2
 
 Term sheets and reports are CSV in UTF-8, with the columns shown above, in any order. Other columns are ignored, up to 200 in all. Dates are written as 2027-03-01, and a window includes its `start` but not its `end`.
 
-**A row may run over several lines only if it has one cell for each column, and no cell holds both a line break and a comma.** If quotes join lines into any other row, a term sheet gets 400 `bad_terms`, naming the line where that row starts, and each of those lines of a report is read by itself. That turns away some valid CSV, even a term sheet that was stored before, so use semicolons in a cell of several lines. A row that keeps the rule is one row, whatever its quotes were meant for.
+**A row may run over several lines only if it has one cell for each column, and no cell holds both a line break and a comma.** If quotes join lines into any other row, a term sheet gets 400 `bad_terms`, naming the line where that row starts, and each of those lines of a report is read by itself. That turns away some valid CSV, even a term sheet that was stored before, so use semicolons in a cell of several lines. Lines that keep the rule together are one row, whatever their quotes were meant for, so a line with no comma can still be taken into a note.
 
 **A header must be on one line.** Otherwise a term sheet gets 400 `bad_terms`, and a report gets 400 `bad_header`.
 
