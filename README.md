@@ -29,11 +29,11 @@ Then give a broadcaster a key, send a report with it, and download the rejected 
     curl $URL/reports/$REPORT/rejected.csv --oauth2-bearer $MANAGER
 
 ## Matching names
-Spacing never counts in a title, a territory, a medium or a search. So "Spider Man" is "SpiderMan", and two films called "Black Bird" and "Blackbird" are taken for one. Nor do case and look-alike quotes, dashes or letters count, and NOTES.md lists those. Names are shown as they were written.
+Spacing never counts in a title, a territory, a medium or a search. So "Spider Man" is "SpiderMan", and two films called "Black Bird" and "Blackbird" are taken for one. Case doesn't count either, and nor do the look-alike quotes, dashes and letters that NOTES.md lists. Names are shown as they were written.
 
 No territory or medium contains another, so exclusive grants for "Worldwide", "FR" and "FR/DE" don't collide. A comma separates two of them, so "Korea, Republic of" is stored as "Korea" and "Republic of".
 
-Broadcasters' names match in the same way. Adding one whose name is stored gets 409 `name_taken`, with the stored one's id as `broadcaster`.
+Broadcasters' names match as titles do. Adding one whose name is stored gets 409 `name_taken`, with the stored one's id as `broadcaster`.
 
 ## Naming a licensee
 A contract has only one licensee, which is the broadcaster that bought it, and that goes for all of its grants. Until one is named the contract is *open*, and covers any broadcaster's airings, even if it's exclusive. To name one at upload, add `-F licensee=$ARTE`. To find the open grants, and name or correct a licensee later:
