@@ -31,7 +31,7 @@ Then give a broadcaster a key, send a report with it, and download the rejected 
 ## Matching names
 Spacing never counts in a title, a territory, a medium or a search. So "Spider Man" is "SpiderMan", and two films called "Black Bird" and "Blackbird" are taken for one. Case doesn't count either, and nor do the look-alike quotes, dashes and letters that NOTES.md lists. Names are shown as they were written.
 
-No territory or medium contains another, so exclusive grants for "Worldwide", "FR" and "FR/DE" don't collide. A comma separates two of them, so "Korea, Republic of" is stored as "Korea" and "Republic of".
+No territory or medium contains another, so exclusive grants for "Worldwide", "FR" and "FR/DE" don't collide. Nor is "UK" the same as "GB", so the team has to agree on one set of names. A comma separates two of them, so "Korea, Republic of" is stored as "Korea" and "Republic of".
 
 Broadcasters' names match as titles do. Adding one whose name is stored gets 409 `name_taken`, with the stored one's id as `broadcaster`.
 
@@ -43,7 +43,7 @@ A contract has only one licensee, which is the broadcaster that bought it, and t
 
 A licensee can't be taken off again. A contract and its grants show the present `licensee`, or leave it out while open. The contract's `licensee_history` has each naming, oldest first, with `named_by` and `named_at`. Naming the present licensee again adds nothing.
 
-A blank or unknown id gets 400 `unknown_licensee`. Sending a contract's two files again never changes its licensee. If they come with any but the present one, they get 409 `different_licensee`, with the stored one's id as `contract`. Contracts collide whoever their licensees are.
+A blank or unknown id gets 400 `unknown_licensee`. Sending a contract's two files again gets 200 with the stored contract, and never changes its licensee. If they come with any but the present one, they get 409 `different_licensee`, with the stored one's id as `contract`. Contracts collide whoever their licensees are.
 
 A report is judged as if other broadcasters' contracts didn't exist, so its rejection list gives none of them away. A naming applies to each report that's stored after it, whatever the air dates, and earlier verdicts stand.
 
@@ -77,7 +77,7 @@ Send the whole mended file, with the earlier report's id in the text field `repl
       'Night Train,FR,tv,2027-06-30' 'Night Train,FR,tv,2027-06-01' >usage.csv
     curl $URL/reports --oauth2-bearer $KEY -F report=@usage.csv -F replaces=$REPORT
 
-The file is judged whole against today's grants and licensees, even if it's the very same file, and its report shows `replaces`. The earlier report shows `replaced_by`, and is left out of `GET /reports`. By its id it keeps its counts and its downloads. A replacement can itself be replaced.
+The file is judged whole against today's grants and licensees, even if it's the very same file, and its report shows `replaces`. The earlier report shows `replaced_by`, and is left out of `GET /reports`. By its id it keeps its counts and its downloads. A replacement can itself be replaced. After a late contract, naming or move, the broadcaster sends either the whole file again with `replaces`, or just the rejected rows without it.
 
 The first of these that fits is the reply, and only a 201 stores or replaces anything.
 
@@ -100,12 +100,14 @@ Names in data that an earlier build stored are matched today's way from the firs
 
 Earlier verdicts stand. Two stored grants that now collide, such as exclusive ones for "Spider Man" and "SpiderMan", both stay. Nothing points them out, but a search for either title finds both. Each still covers airings, and keeps out new grants. Broadcasters that were stored under one name also all stay and keep working, and `name_taken` gives any one of them.
 
+If an earlier build stored "IT；DE" as one territory or medium, its grant still shows that. It covers IT and DE, and still covers a row that says "IT；DE".
+
 ## Routes
 Callers send their token or key as a bearer token. A list takes `limit` (up to 200), and `from`, which is the previous page's `next`.
 
 | Route | Who | What it does |
 |-|-|-|
-| `POST /contracts` | manager | Takes the files `contract` and `terms`, and an optional `licensee`. A 409 `collision` lists each `line` that's at fault, with the other grant's `with_contract` and `with_line` |
+| `POST /contracts` | manager | Takes the files `contract` and `terms`, and an optional `licensee`. One grant that collides refuses the whole contract, and the 409 `collision` lists each `line` that's at fault, with the other grant's `with_contract` and `with_line` |
 | `GET /contracts/:id` | manager | Shows a contract and its grants. Add `/document` for the signed file |
 | `PUT /contracts/:id/licensee` | manager | Names a broadcaster by its id as `licensee`, and shows the contract |
 | `PUT /contracts/:id/grants/:line/end` | manager | Moves that grant's end to the date `end`, and shows the contract |
@@ -123,7 +125,7 @@ Callers send their token or key as a bearer token. A list takes `limit` (up to 2
 | `GET /managers` | manager | Lists the managers |
 | `POST /managers`, `DELETE /managers/:id` | admin | Adds one by `name` and `password`, or disables one |
 
-`POST /contracts` takes only `contract`, `terms` and `licensee`, and `POST /reports` only `report` and `replaces`. Any other field or file in the form, even an empty one, and any parameter in the URL, gets 400 `unknown_field`. That comes before a repeat's 200, a 404 or a 409.
+`POST /contracts` takes only `contract`, `terms` and `licensee`, and `POST /reports` only `report` and `replaces`. Any other field or file in the form, even an empty one, and any parameter in the URL, gets 400 `unknown_field`. That comes before a repeat's 200, a 404 or a 409. Other routes ignore a URL's unknown parameters.
 
 Term sheets and reports are CSV in UTF-8, with the columns shown above, in any order. Other columns are ignored, up to 200 in all. Dates are written as 2027-03-01, and a window includes its `start` but not its `end`.
 
