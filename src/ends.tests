@@ -2,9 +2,9 @@
 import json
 import tasks
 import server/scenarios { Reply, TestClient, kill, move_clock, start, wait }
+import ./office { Office, with_office }
 import ./scenes {
-  add_broadcaster, add_manager, add_script, log_in, moves_in, put_end, send_contract, send_report,
-  with_one_grant, with_server,
+  add_manager, log_in, moves_in, put_end, send_contract, send_report, with_one_grant, with_server,
 }
 
 // Gives `scene` the contract's id too.
@@ -177,33 +177,23 @@ test "a report that arrives with a move goes by the end that it's stored under" 
   })
 }
 
-// Arte's contract `n`, which the steps below move in turn. Each builds on those before it.
-data Office { manager: TestClient, arte: TestClient, zdf: TestClient, zdf_id: Text, n: Text }
-
+// The steps below move the grants of Arte's contract `n` in turn. Each builds on those before it.
 fn send_three_grants(manager: TestClient, licensee: Str? = none) -> Reply {
   terms = ["Night Train", "Dawn", "Late"].map(title => "{title},FR,tv,2027-01-01,2027-07-01,yes")
   send_contract(manager, "N", [terms.join("\n")], licensee)
-}
-
-fn Office.move(self, line: Int, end: Str) -> Reply { put_end(@manager, @n, line, end) }
-
-// Returns these columns of each row of a report's download. None of their cells has a comma.
-fn Office.rows(self, report: Reply, sheet: Str, columns: [Size]) -> List<Text> {
-  lines = @manager.get("/reports/{report.text_at("id")}/{sheet}.csv").body.lines()
-  lines[1..].map(line => columns.map(column => "{line.split(',').list()[column]}").join(" "))
 }
 
 fn airings(title: Str, dates: [Str]) -> Text {
   dates.map(date => "{title},FR,tv,{date}").join("\n")
 }
 
-fn Office.run_longer(self) {
-  stored = @manager.get("/contracts/{@n}")
+fn Office.run_longer(self, n: Str) {
+  stored = @manager.get("/contracts/{n}")
   aired = airings("Night Train", ["2027-06-30", "2027-08-15", "2027-10-01"])
-  r = send_report(@arte, [aired])
+  r = send_report(@arte.script, [aired])
   expect r.int_at("accepted") == 1
 
-  moved = @move(2, "2027-10-01")
+  moved = put_end(@manager, n, 2, "2027-10-01")
   expect moved.status() == 200 and moved.text_at("grants.0.end") == "2027-10-01"
   expect moves_in(moved) == ["2027-07-01 2027-10-01"]
   expect @manager.get("/grants?title=night").json_at("grants") == "[{moved.json_at("grants.0")}]"
@@ -214,52 +204,55 @@ fn Office.run_longer(self) {
   expect moved.body.replace(history, "").replace("2027-10-01", "2027-07-01") == stored.body
 
   expect @manager.get("/reports/{r.text_at("id")}").body == r.body
-  again = send_report(@arte, [aired], replaces: r.text_at("id"))
+  again = send_report(@arte.script, [aired], replaces: r.text_at("id"))
   expect again.status() == 201 and again.int_at("accepted") == 2
-  expect @rows(again, "accepted", [4, 5, 6]) == ["2027-06-30 {@n} 2", "2027-08-15 {@n} 2"]
-  expect @rows(again, "rejected", [4, 5]) == ["2027-10-01 outside_window"]
+  expect @rows(again, "accepted", ["air_date", "contract", "contract_line"])
+    == ["2027-06-30 {n} 2", "2027-08-15 {n} 2"]
+  expect @rows(again, "rejected", ["air_date", "code"]) == ["2027-10-01 outside_window"]
 }
 
-fn Office.end_early_and_sell_again(self) {
+fn Office.end_early_and_sell_again(self, n: Str) {
   aired = airings("Dawn", ["2027-03-31", "2027-04-01"])
-  rival = send_report(@zdf, [aired])
-  expect rival.int_at("rejected") == 2 and @rows(rival, "breaches", [0]) == ["2", "3"]
-  expect @move(3, "2027-04-01").status() == 200
-  expect @rows(rival, "breaches", [0]) == ["2"]
+  rival = send_report(@zdf.script, [aired])
+  expect rival.int_at("rejected") == 2 and @rows(rival, "breaches", ["line"]) == ["2", "3"]
+  expect put_end(@manager, n, 3, "2027-04-01").status() == 200
+  expect @rows(rival, "breaches", ["line"]) == ["2"]
 
-  own = send_report(@arte, [aired])
-  expect @rows(own, "accepted", [4]) == ["2027-03-31"]
-  expect @rows(own, "rejected", [4, 5]) == ["2027-04-01 outside_window"]
-  expect send_contract(@manager, "Z", ["Dawn,FR,tv,2027-04-01,2028-01-01,yes"], @zdf_id).status()
+  own = send_report(@arte.script, [aired])
+  expect @rows(own, "accepted", ["air_date"]) == ["2027-03-31"]
+  expect @rows(own, "rejected", ["air_date", "code"]) == ["2027-04-01 outside_window"]
+  expect send_contract(@manager, "Z", ["Dawn,FR,tv,2027-04-01,2028-01-01,yes"], @zdf.id).status()
     == 201
 }
 
 // Returns the contract as it's left.
-fn Office.move_twice_and_make_mistakes(self) -> Reply {
-  replies = ["2027-12-01", "2027-12-01", "2027-01-02"].map(end => @move(4, end))
+fn Office.move_twice_and_make_mistakes(self, n: Str) -> Reply {
+  replies = ["2027-12-01", "2027-12-01", "2027-01-02"].map(end => put_end(@manager, n, 4, end))
   expect replies.all(reply => reply.status() == 200) and replies[1].body == replies[0].body
   expect moves_in(replies[2], 2) == ["2027-07-01 2027-12-01", "2027-12-01 2027-01-02"]
 
-  for end in ["2027-01-01", "2027-02-30", "soon"] { expect @move(4, end).status() == 400 }
-  expect @manager.put("/contracts/{@n}/grants/4/end", `{}`).status() == 400
-  for line in [1, 5] { expect @move(line, "2027-05-01").status() == 404 }
+  for end in ["2027-01-01", "2027-02-30", "soon"] {
+    expect put_end(@manager, n, 4, end).status() == 400
+  }
+
+  expect @manager.put("/contracts/{n}/grants/4/end", `{}`).status() == 400
+  for line in [1, 5] {
+    expect put_end(@manager, n, line, "2027-05-01").status() == 404
+  }
+
   expect put_end(@manager, "nothing", 4, "2027-05-01").status() == 404
-  expect put_end(@arte, @n, 4, "2027-05-01").status() == 401
-  expect @manager.get("/contracts/{@n}").body == replies[2].body
+  expect put_end(@arte.script, n, 4, "2027-05-01").status() == 401
+  expect @manager.get("/contracts/{n}").body == replies[2].body
   replies[2]
 }
 
 test "reports, breaches and new contracts go by the moved ends" with scenarios {
-  with_server(() => {
-    manager = log_in("admin")
-    (arte_id, zdf_id) = (add_broadcaster(manager, "Arte"), add_broadcaster(manager, "ZDF"))
-    (arte, zdf) = (add_script(manager, arte_id).0, add_script(manager, zdf_id).0)
-    n = send_three_grants(manager, arte_id).text_at("id")
-    office = Office { manager, arte, zdf, zdf_id, n }
-
-    office.run_longer()
-    office.end_early_and_sell_again()
-    left = office.move_twice_and_make_mistakes()
+  with_office(office => {
+    manager = office.manager
+    n = send_three_grants(manager, office.arte.id).text_at("id")
+    office.run_longer(n)
+    office.end_early_and_sell_again(n)
+    left = office.move_twice_and_make_mistakes(n)
 
     kill()
     start([])

@@ -1,7 +1,7 @@
 // Term sheets and reports have a reader each, and both must allow the same layouts.
 import error
 import ./report_file { Row }
-import ./samples { airing, grant }
+import ./samples { airing, grant, refusal_of }
 import ./term_sheet { Term }
 
 table Other | heading: Str {
@@ -153,12 +153,8 @@ test "a term sheet is refused where a stray quote opens, whatever else is odd ab
     each(Stray.no_quote, Stray.before(each(0..7)), Stray.after(each(0..7))),
   )
 
-  expect refusal_of(concat([terms_header, "\n", first, between, last])).starts_with("400 line 2 ")
-}
-
-fn refusal_of(sheet: [u8]) -> Text {
-  _ = term_sheet.read(sheet) catch e { return "{e.status} {e.public_message()}" }
-  "it was read"
+  expect refusal_of(term_sheet.read, concat([terms_header, "\n", first, between, last]))
+    .starts_with("400 line 2 ")
 }
 
 // Returns a file whose header opens a quote, which the header's own next line or a row may close.
@@ -217,7 +213,7 @@ test "a grant may run over several lines just as README.md says" (notes: Notes) 
   if may_stand(notes) {
     expect term_sheet.read(sheet) == [Term { line: 2, grant: grant() }]
   } else {
-    expect refusal_of(sheet).starts_with("400 line 2 ")
+    expect refusal_of(term_sheet.read, sheet).starts_with("400 line 2 ")
   }
 }
 

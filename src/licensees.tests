@@ -1,46 +1,28 @@
 // Follows Arte's and ZDF's contracts through one server. Each step builds on those before it.
-import server/scenarios { Reply, TestClient, kill, start }
-import ./scenes {
-  add_broadcaster, add_script, log_in, put_licensee, send_contract, send_report, with_server,
-}
-
-data Channel { id: Text, script: TestClient }
-data Office { manager: TestClient, arte: Channel, zdf: Channel }
-
-fn add_channel(manager: TestClient, name: Str) -> Channel {
-  id = add_broadcaster(manager, name)
-  Channel { id, script: add_script(manager, id).0 }
-}
+import server/scenarios { Reply, kill, start }
+import ./office { Office, with_office }
+import ./scenes { is_error, put_licensee, send_contract, send_report }
 
 // `deal` is a title and a territory, as in "Late,FR".
 fn Office.sign(self, document: Str, deal: Str, exclusive: Str, licensee: Str? = none) -> Reply {
   send_contract(@manager, document, ["{deal},tv,2027-01-01,2028-01-01,{exclusive}"], licensee)
 }
 
-// Returns these columns of each row of a report's download. None of their cells has a comma.
-fn Office.rows(self, report: Reply, sheet: Str, columns: [Size]) -> List<Text> {
-  lines = @manager.get("/reports/{report.text_at("id")}/{sheet}.csv").body.lines()
-  lines[1..].map(line => columns.map(column => "{line.split(',').list()[column]}").join(" "))
+fn Office.accepted(self, report: Reply) -> List<Text> {
+  @rows(report, "accepted", ["line", "contract"])
 }
 
-fn Office.accepted(self, report: Reply) -> List<Text> { @rows(report, "accepted", [0, 5]) }
-fn Office.rejected(self, report: Reply) -> List<Text> { @rows(report, "rejected", [0, 5]) }
+fn Office.rejected(self, report: Reply) -> List<Text> {
+  @rows(report, "rejected", ["line", "code"])
+}
 
 fn Office.breaches(self, report: Reply) -> List<Text> {
-  @rows(report, "breaches", [0, 5, 6, 7, 8, 9])
+  headings = ["line", "verdict", "contract", "contract_line", "licensee", "licensee_name"]
+  @rows(report, "breaches", headings)
 }
 
-fn Office.search(self, query: Str) -> List<Text> {
-  page = @manager.get("/grants?{query}")
-  List.filled_by(page.int_at("grants.size"), i => {
-    ["title", "territories.0", "contract"]
-      .map(field => page.text_at("grants.{i}.{field}"))
-      .join(",")
-  })
-}
-
-fn is_error(reply: Reply, status: Int, code: Str) -> Bool {
-  reply.status() == status and reply.text_at("error") == code
+fn Office.deals(self, query: Str) -> List<Text> {
+  @search(query, ["title", "territories.0", "contract"])
 }
 
 // Returns the id of Arte's contract.
@@ -141,11 +123,8 @@ fn Office.name_and_correct_a_licensee(self) -> Reply {
 }
 
 test "each contract serves only the broadcaster that bought it" with scenarios {
-  with_server(() => {
-    manager = log_in("admin")
-    (arte, zdf) = (add_channel(manager, "Arte"), add_channel(manager, "ZDF"))
-    office = Office { manager, arte, zdf }
-
+  with_office(office => {
+    Office { manager, arte, zdf } = office
     n = office.catch_a_rivals_airing()
     german = office.give_reasons_without_the_rivals_deal(n)
     (o, p, dawn) = office.prefer_own_grants_to_open_ones()
@@ -156,11 +135,11 @@ test "each contract serves only the broadcaster that bought it" with scenarios {
     start([])
     h = harbor.text_at("id")
     expect manager.get("/contracts/{h}").body == harbor.body
-    expect office.search("licensee={arte.id}")
+    expect office.deals("licensee={arte.id}")
       == ["Dawn,FR,{dawn}", "Late,FR,{p}", "Night Train,FR,{n}"]
-    expect office.search("licensee={arte.id}&title=night") == ["Night Train,FR,{n}"]
-    expect office.search("licensee={zdf.id}") == ["Harbor,FR,{h}", "Night Train,DE,{german}"]
-    expect office.search("licensee=none") == ["Late,FR,{o}"]
+    expect office.deals("licensee={arte.id}&title=night") == ["Night Train,FR,{n}"]
+    expect office.deals("licensee={zdf.id}") == ["Harbor,FR,{h}", "Night Train,DE,{german}"]
+    expect office.deals("licensee=none") == ["Late,FR,{o}"]
     expect manager.get("/grants?licensee=nothing").status() == 404
   })
 }

@@ -1,4 +1,4 @@
-// A plain model of the spec, which state.tests and main.tests compare the program with. It calls
+// A plain model of the spec, which state.tests and routes.tests compare the program with. It calls
 // none of the program's code, and works by listing every single right that a grant gives.
 
 // There are few of each, so that generated grants and rows often meet.

@@ -1,14 +1,9 @@
-import ./samples { airing }
+import ./samples { airing, refusal_of }
 
 const header = "title,territory,medium,air_date\n"
 const good_row = "Night Train,FR,tv,2027-03-15\n"
 
 fn good_row_at(line: Int) -> Row { Row { line, reading: :airing(airing()) } }
-
-fn refusal_of(file: [u8]) -> Text {
-  _ = read(file) catch e { return "{e.status} {e.public_message()}" }
-  "it was read"
-}
 
 test "columns are found by name, and others are ignored" {
   file = "\u{feff}Air_Date, Medium ,Note,Territory,Title\r\n"
@@ -59,16 +54,19 @@ test "a CR at the end of the file ends its last line" {
 }
 
 expect read(header).is_empty()
-expect refusal_of("") == "400 the report doesn't begin with a header row of CSV, in UTF-8"
-expect refusal_of(good_row) == "400 the report has no column called title"
-expect refusal_of("Medium,{header}") == "400 the report has more than one column called medium"
+expect refusal_of(read, "") == "400 the report doesn't begin with a header row of CSV, in UTF-8"
+expect refusal_of(read, good_row) == "400 the report has no column called title"
+
+expect refusal_of(read, "Medium,{header}")
+  == "400 the report has more than one column called medium"
 
 test "a report has a limited number of rows" {
   expect read(header + "x\n".repeat(100_000)).size == 100_000
-  expect refusal_of(header + "x\n".repeat(100_001)) == "413 a report may have at most 100000 rows"
+  expect refusal_of(read, header + "x\n".repeat(100_001))
+    == "413 a report may have at most 100000 rows"
 
   between_quotes = "\"{good_row}{good_row}{"x\n".repeat(99_998)}\""
-  expect refusal_of(header + between_quotes) == "413 a report may have at most 100000 rows"
+  expect refusal_of(read, header + between_quotes) == "413 a report may have at most 100000 rows"
 }
 
 table Piece | text: Str {
@@ -101,7 +99,7 @@ test "every line starts a row, unless it's blank or follows an open quote" (piec
 }
 
 test "any bytes after the header are read" (rows: List<u8>) {
-  expect refusal_of(concat([header, rows])) == "it was read"
+  expect refusal_of(read, concat([header, rows])) == "it was read"
 }
 
 test "a line of spaces isn't a row" { expect read("{header} \t\n{good_row}") == [good_row_at(3)] }

@@ -80,7 +80,8 @@ data Sheets { accepted: List<List<Text>> = [], rejected: List<List<Text>> = [] }
 
 const broadcaster_names: List<Text> = ["Arte", "Nine"]
 
-type Office {
+// What the model says that the server holds, and the clients that compare the two.
+type Ledger {
   manager: TestClient,
   broadcasters: List<Text>,
   scripts: List<TestClient>,
@@ -89,13 +90,13 @@ type Office {
   reports: List<SentReport> = [],
 }
 
-fn Office.open() -> Office {
+fn Ledger.open() -> Ledger {
   manager = log_in("admin")
   broadcasters = broadcaster_names.map(name => add_broadcaster(manager, name))
-  Office { manager, broadcasters, scripts: broadcasters.map(id => add_script(manager, id).0) }
+  Ledger { manager, broadcasters, scripts: broadcasters.map(id => add_script(manager, id).0) }
 }
 
-fn Office.send_contract(edit self, document: Pick, deals: [Deal], licensee: Pick? = none) {
+fn Ledger.send_contract(edit self, document: Pick, deals: [Deal], licensee: Pick? = none) {
   rows = deals.map(deal => deal.row()).join("\n")
   reply = send_contract(@manager, "document {document}", [rows], @id_of(licensee))
   if @contracts.first_where(it => it.document == document and it.deals == deals) is some(earlier) {
@@ -122,9 +123,9 @@ fn Office.send_contract(edit self, document: Pick, deals: [Deal], licensee: Pick
   @record_contract(@contracts.size - 1, licensee, reply)
 }
 
-fn Office.id_of(self, licensee: Pick?) -> Text? { licensee.map(pick => copy @broadcasters[pick]) }
+fn Ledger.id_of(self, licensee: Pick?) -> Text? { licensee.map(pick => copy @broadcasters[pick]) }
 
-fn Office.name(edit self, back: Back, licensee: Pick) {
+fn Ledger.name(edit self, back: Back, licensee: Pick) {
   at = @contracts.size - 1 - back
   reply = put_licensee(@manager, @contracts.get(at)?.id else "nothing", @broadcasters[licensee])
   expect reply.status() == if at < 0 { 404 } else { 200 }
@@ -132,7 +133,7 @@ fn Office.name(edit self, back: Back, licensee: Pick) {
 }
 
 // Moves a grant's end to `days` after its start.
-fn Office.move(edit self, back: Back, days: Days) {
+fn Ledger.move(edit self, back: Back, days: Days) {
   at = @grants.size - 1 - back
   was = copy @grants.get(at) else {
     expect put_end(@manager, @contracts.last()?.id else "nothing", 9, "2027-03-09").status() == 404
@@ -164,7 +165,7 @@ fn Office.move(edit self, back: Back, days: Days) {
   @record_contract(contract, none, reply)
 }
 
-fn Office.days_aired_under(self, grant: Signed) -> List<Text> {
+fn Ledger.days_aired_under(self, grant: Signed) -> List<Text> {
   @reports
     .flat_map(sent => sent.sheets.accepted)
     .filter(cells => cells[5] == grant.contract and cells[6] == "{grant.line}")
@@ -172,7 +173,7 @@ fn Office.days_aired_under(self, grant: Signed) -> List<Text> {
 }
 
 // Notes any licensee that was sent for a contract, and checks the reply that shows that contract.
-fn Office.record_contract(edit self, at: Int, named: Pick?, reply: Reply) {
+fn Ledger.record_contract(edit self, at: Int, named: Pick?, reply: Reply) {
   if named is some(new) and @contracts[at].history.last() != new {
     @contracts[at].history.push(new)
   }
@@ -205,7 +206,7 @@ fn check_refusal(reply: Reply, at_fault: [Signed], sound: [Signed]) {
 }
 
 // Writes each grant in a reply as a line of a term sheet again.
-fn Office.check_grants(self, reply: Reply, expected: [Signed]) {
+fn Ledger.check_grants(self, reply: Reply, expected: [Signed]) {
   shown = List.filled_by(reply.int_at("grants.size"), i => {
     grant = json.parse(reply.json_at("grants.{i}"))
     cells: List<Text> = [
@@ -225,7 +226,7 @@ fn Office.check_grants(self, reply: Reply, expected: [Signed]) {
   for index, signed in expected { expect moves_in(reply, index) == signed.moves() }
 }
 
-fn Office.send_report(edit self, by: Pick, lines: [Line], replaces: Text? = none) {
+fn Ledger.send_report(edit self, by: Pick, lines: [Line], replaces: Text? = none) {
   reply = send_report_file(@scripts[by], report_file(lines), replaces)
   counted = @reports.filter(it => {
     it.by == by and it.lines == lines and not it.sheets.accepted.is_empty()
@@ -301,7 +302,7 @@ fn expected_sheets(lines: [Line], by: Pick, grants: [Signed]) -> Sheets {
   sheets
 }
 
-fn Office.expected_breaches(self, sent: SentReport) -> List<List<Text>> {
+fn Ledger.expected_breaches(self, sent: SentReport) -> List<List<Text>> {
   var rows = List<List<Text>>()
   for index, line in sent.lines {
     :aired(aired) = line else continue
@@ -322,7 +323,7 @@ fn Office.expected_breaches(self, sent: SentReport) -> List<List<Text>> {
 }
 
 // Reads back all that was acknowledged, and checks that nothing else is listed.
-fn Office.audit(self) {
+fn Ledger.audit(self) {
   by_title = @grants.sorted_by(it => it.deal.title)
   @check_grants(@manager.get("/grants?limit=200"), by_title)
   licensees: List<Pick?> = [none, 0, 1]
@@ -363,7 +364,7 @@ fn Office.audit(self) {
 
 fn list_of(reports: [SentReport]) -> Text { "[{reports.map(sent => sent.reply).join(",")}]" }
 
-fn Office.cells_in(self, path: Str) -> List<List<Text>> {
+fn Ledger.cells_in(self, path: Str) -> List<List<Text>> {
   csv.rows(@manager.get(path).body, ',')[1..]
 }
 
@@ -376,23 +377,23 @@ fn every_airing() -> List<Line> {
 test "the server answers as the model does" (actions: Actions) with scenarios {
   set_time_limit(5m)
   with_server(() => {
-    var office = Office.open(), last_deals = List<Deal>(), last_lines = every_airing()
+    var ledger = Ledger.open(), last_deals = List<Deal>(), last_lines = every_airing()
     for action in actions {
       match action {
         :contract(document, first, more, licensee) => {
           last_deals = [first] + more
-          office.send_contract(document, last_deals, licensee)
+          ledger.send_contract(document, last_deals, licensee)
         }
         :same_terms(document, licensee) => if not last_deals.is_empty() {
-          office.send_contract(document, last_deals, licensee)
+          ledger.send_contract(document, last_deals, licensee)
         }
-        :name(back, licensee) => office.name(back, licensee)
-        :move(back, days) => office.move(back, days)
+        :name(back, licensee) => ledger.name(back, licensee)
+        :move(back, days) => ledger.move(back, days)
         :report(by, lines) => {
           last_lines = lines
-          office.send_report(by, lines)
+          ledger.send_report(by, lines)
         }
-        :same_report(by) => office.send_report(by, last_lines)
+        :same_report(by) => ledger.send_report(by, last_lines)
         :power_loss => {
           power_loss()
           start([])
@@ -400,8 +401,8 @@ test "the server answers as the model does" (actions: Actions) with scenarios {
       }
     }
 
-    for by in 0..2 { office.send_report(by, every_airing()) }
-    office.audit()
+    for by in 0..2 { ledger.send_report(by, every_airing()) }
+    ledger.audit()
   })
 }
 
@@ -438,7 +439,7 @@ type Correction =
 
 type Corrections = List<Correction> where it.size <= 24
 
-fn Office.correct(edit self, step: Correction) {
+fn Ledger.correct(edit self, step: Correction) {
   match step {
     :send(by, films) => @send_report(by, films.lines())
     :replace(by, films, back) => {
@@ -459,11 +460,11 @@ fn Office.correct(edit self, step: Correction) {
 test "reports are replaced as the model replaces them" (steps: Corrections) with scenarios {
   set_time_limit(5m)
   with_server(() => {
-    var office = Office.open()
-    office.send_contract(0, [exclusive_deal(0)])
-    for films in Films.all { office.send_report(0, films.lines()) }
-    for step in steps { office.correct(step) }
-    office.audit()
+    var ledger = Ledger.open()
+    ledger.send_contract(0, [exclusive_deal(0)])
+    for films in Films.all { ledger.send_report(0, films.lines()) }
+    for step in steps { ledger.correct(step) }
+    ledger.audit()
   })
 }
 
@@ -479,22 +480,22 @@ type Dealings = List<Dealing> where it.size <= 24
 test "ends are moved as the model moves them" (steps: Dealings) with scenarios {
   set_time_limit(5m)
   with_server(() => {
-    var office = Office.open()
+    var ledger = Ledger.open()
     first = Deal { ..exclusive_deal(0), days: 2 }
-    office.send_contract(0, [first, Deal { ..first, start: 3, is_exclusive: false }], 0)
+    ledger.send_contract(0, [first, Deal { ..first, start: 3, is_exclusive: false }], 0)
     for step in steps {
       match step {
-        :move(back, days) => office.move(back, days)
+        :move(back, days) => ledger.move(back, days)
         :air(by, day, replaces_last) => {
-          replaces = if replaces_last { copy office.reports.last()?.id } else { none }
-          office.send_report(
+          replaces = if replaces_last { copy ledger.reports.last()?.id } else { none }
+          ledger.send_report(
             by,
             [:aired(Aired { title: 0, territory: 0, medium: 0, day })],
             replaces,
           )
         }
         :sell(start, is_exclusive, licensee) => {
-          office.send_contract(1, [Deal { ..exclusive_deal(0), start, is_exclusive }], licensee)
+          ledger.send_contract(1, [Deal { ..exclusive_deal(0), start, is_exclusive }], licensee)
         }
         :power_loss => {
           power_loss()
@@ -503,8 +504,8 @@ test "ends are moved as the model moves them" (steps: Dealings) with scenarios {
       }
     }
 
-    for by in 0..2 { office.send_report(by, every_airing()) }
-    for back in 0..4 { office.move(back, 1) }
-    office.audit()
+    for by in 0..2 { ledger.send_report(by, every_airing()) }
+    for back in 0..4 { ledger.move(back, 1) }
+    ledger.audit()
   })
 }

@@ -1,4 +1,5 @@
-// Short ways for tests to write grants, airings and contracts.
+// Short ways for tests to write grants, airings and contracts, and to see why one is refused.
+import error
 import time { Date }
 import server/attachments
 import server/saved_state
@@ -69,4 +70,10 @@ pub fn rule_broken_by(before: State, make_edit: fn(edit State)) -> Text? {
   make_edit(edit after)
   saved_state.run_rules(before, after, edit tx)
   tx.broken_rule.map(broken => "{broken}")
+}
+
+// Returns the status and the message with which a reader of files refuses this one.
+pub fn refusal_of<T>(read_file: fn([u8]) -> T fails error.Error, file: [u8]) -> Text {
+  _ = read_file(file) catch e { return "{e.status} {e.public_message()}" }
+  "it was read"
 }

@@ -42,6 +42,10 @@ pub fn put_end(client: TestClient, contract: Str, line: Int, end: Str) -> Reply 
   client.put("/contracts/{contract}/grants/{line}/end", json.object().put("end", end).finish())
 }
 
+pub fn is_error(reply: Reply, status: Int, code: Str) -> Bool {
+  reply.status() == status and reply.text_at("error") == code
+}
+
 // Returns each of a grant's moves as its two dates.
 pub fn moves_in(reply: Reply, grant: Int = 0) -> List<Text> {
   if not reply.json_at("grants.{grant}").contains("end_history") { return [] }

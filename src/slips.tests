@@ -1,21 +1,10 @@
 // Follows the slips that people make in names, files and forms through one server. Each step builds
 // on those before it.
-import csv
 import multipart { Part }
 import tasks
-import server/scenarios { Reply, TestClient, kill, start }
-import ./scenes {
-  add_broadcaster, add_script, log_in, post_form, send_contract, send_report, send_report_file,
-  with_server,
-}
-
-data Channel { id: Text, script: TestClient }
-data Office { manager: TestClient, arte: Channel, zdf: Channel }
-
-fn add_channel(manager: TestClient, name: Str) -> Channel {
-  id = add_broadcaster(manager, name)
-  Channel { id, script: add_script(manager, id).0 }
-}
+import server/scenarios { Reply, kill, start }
+import ./office { Channel, Office, with_office }
+import ./scenes { is_error, post_form, send_contract, send_report, send_report_file }
 
 fn Office.sell(self, title: Str, to: Channel) -> Reply {
   send_contract(@manager, "signed", ["{title},FR,tv,2027-01-01,2028-01-01,yes"], to.id)
@@ -29,21 +18,8 @@ fn Office.send_terms(self, sheet: Str) -> Reply {
   ])
 }
 
-// Returns the titles that a search finds.
-fn Office.search(self, part: Str) -> List<Text> {
-  page = @manager.get("/grants?title={part.percent_encode()}")
-  List.filled_by(page.int_at("grants.size"), i => page.text_at("grants.{i}.title"))
-}
-
-// Returns each row of a report's download as its line, and the cell in `column`.
-fn Office.rows(self, report: Reply, sheet: Str, column: Str) -> List<Text> {
-  rows = csv.rows(@manager.get("/reports/{report.text_at("id")}/{sheet}.csv").body, ',')
-  at = rows[0].find_where(heading => heading == column) else panic("it has that column")
-  rows[1..].map(cells => "{cells[0]} {cells[at]}")
-}
-
-fn is_error(reply: Reply, status: Int, code: Str) -> Bool {
-  reply.status() == status and reply.text_at("error") == code
+fn Office.titles_with(self, part: Str) -> List<Text> {
+  @search("title={part.percent_encode()}", ["title"])
 }
 
 fn Office.space_titles_differently(self) {
@@ -54,13 +30,14 @@ fn Office.space_titles_differently(self) {
   }
 
   expect @sell("Mission Impossible", @zdf).status() == 201
-  expect @search("mission :") == ["Mission: Impossible"]
+  expect @titles_with("mission :") == ["Mission: Impossible"]
 
   airing = ["Mission : Impossible,FR,tv,2027-03-01"]
-  expect @rows(send_report(@arte.script, airing), "accepted", "title") == ["2 Mission : Impossible"]
+  expect @rows(send_report(@arte.script, airing), "accepted", ["line", "title"])
+    == ["2 Mission : Impossible"]
   rivals = send_report(@zdf.script, airing)
-  expect @rows(rivals, "rejected", "code") == ["2 unknown_title"]
-  expect @rows(rivals, "breaches", "contract") == ["2 {mission}"]
+  expect @rows(rivals, "rejected", ["line", "code"]) == ["2 unknown_title"]
+  expect @rows(rivals, "breaches", ["line", "contract"]) == ["2 {mission}"]
 }
 
 const terms_header = "title,territories,media,start,end,exclusive,notes\n"
@@ -77,7 +54,7 @@ fn Office.join_grants_by_quotes(self) {
     expect is_error(refused, 400, "bad_terms") and refused.text_at("message").starts_with("line 2 ")
   }
 
-  expect @search("Night Train").is_empty() and @search("Dawn").is_empty()
+  expect @titles_with("Night Train").is_empty() and @titles_with("Dawn").is_empty()
 }
 
 fn Office.break_lines_in_cells(self) {
@@ -105,12 +82,12 @@ fn Office.join_airings_by_quotes(self) {
 
   own = send_report_file(@arte.script, file)
   expect own.status() == 201 and own.int_at("rows_read") == 4
-  expect @rows(own, "accepted", "title") == ["3 Dawn"]
-  expect @rows(own, "rejected", "code") == ["2 not_csv", "4 bad_date", "5 not_csv"]
+  expect @rows(own, "accepted", ["line", "title"]) == ["3 Dawn"]
+  expect @rows(own, "rejected", ["line", "code"]) == ["2 not_csv", "4 bad_date", "5 not_csv"]
 
   rivals = send_report_file(@zdf.script, file)
-  expect @rows(rivals, "rejected", "code").has("3 unknown_title")
-  expect @rows(rivals, "breaches", "title") == ["3 Dawn"]
+  expect @rows(rivals, "rejected", ["line", "code"]).has("3 unknown_title")
+  expect @rows(rivals, "breaches", ["line", "title"]) == ["3 Dawn"]
 }
 
 fn Office.break_lines_in_notes(self) {
@@ -124,7 +101,7 @@ fn Office.break_lines_in_notes(self) {
   ] {
     report = send_report_file(@arte.script, report_header + rows)
     expect report.int_at("rows_read") == 2
-    expect @rows(report, "rejected", "code") == ["2 not_csv", "3 not_csv"]
+    expect @rows(report, "rejected", ["line", "code"]) == ["2 not_csv", "3 not_csv"]
   }
 }
 
@@ -137,7 +114,7 @@ fn Office.leave_a_quote_open_in_the_header(self) {
     """
 
   expect is_error(@send_terms(sheet), 400, "bad_terms")
-  expect ["H1", "H2", "H3"].all(title => @search(title).is_empty())
+  expect ["H1", "H2", "H3"].all(title => @titles_with(title).is_empty())
 
   file = """
     title,territory,medium,air_date,"notes
@@ -206,14 +183,7 @@ fn Office.add_a_broadcaster_again(self) {
 }
 
 test "no slip sells a right twice, hides a row or goes unnoticed" with scenarios {
-  with_server(() => {
-    manager = log_in("admin")
-    office = Office {
-      manager,
-      arte: add_channel(manager, "Arte"),
-      zdf: add_channel(manager, "ZDF"),
-    }
-
+  with_office(office => {
     office.space_titles_differently()
     office.join_grants_by_quotes()
     office.break_lines_in_cells()

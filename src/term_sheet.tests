@@ -1,12 +1,7 @@
-import ./samples { grant }
+import ./samples { grant, refusal_of }
 
 const header = "title,territories,media,start,end,exclusive\n"
 const good_row = "Night Train,FR;DE,tv;svod,2027-01-01,2027-07-01,no\n"
-
-fn refusal_of(file: [u8]) -> Text {
-  _ = read(file) catch e { return "{e.status} {e.public_message()}" }
-  "it was read"
-}
 
 test "each row is a grant" {
   expect read("{header}{good_row}\n,,,,,\nDay Boat,GB,tv,2027-01-01,2027-07-01,yes") == [
@@ -36,32 +31,35 @@ test "a mistake is reported with its line" {
     ("\"A,FR,tv,2027-01-01,2027-07-01,no", "a quote isn't closed"),
   )
 
-  expect refusal_of("{header}{good_row}{row}") == "400 line 3 of the term sheet: {reason}"
+  expect refusal_of(read, "{header}{good_row}{row}") == "400 line 3 of the term sheet: {reason}"
 }
 
-expect refusal_of(header) == "400 the term sheet has no grants"
-expect refusal_of("") == "400 the term sheet has no column called title"
-expect refusal_of(header.replace("end", "until")) == "400 the term sheet has no column called end"
-expect refusal_of("End,{header}") == "400 the term sheet has more than one column called end"
-expect refusal_of([0xff]) == "400 the term sheet isn't UTF-8 text"
+expect refusal_of(read, header) == "400 the term sheet has no grants"
+expect refusal_of(read, "") == "400 the term sheet has no column called title"
+
+expect refusal_of(read, header.replace("end", "until"))
+  == "400 the term sheet has no column called end"
+
+expect refusal_of(read, "End,{header}") == "400 the term sheet has more than one column called end"
+expect refusal_of(read, [0xff]) == "400 the term sheet isn't UTF-8 text"
 
 test "a term sheet has a limited number of grants" {
   expect read(header + good_row.repeat(5_000)).size == 5_000
-  expect refusal_of(header + good_row.repeat(5_001))
+  expect refusal_of(read, header + good_row.repeat(5_001))
     == "413 a term sheet may have at most 5000 grants"
 }
 
 test "a term sheet and its lists have a limited size" {
   expect read(header + good_row.replace("FR;", "FR;".repeat(999)))
     == [Term { line: 2, grant: grant() }]
-  expect refusal_of(header + good_row.replace("FR;", "FR;".repeat(1_000)))
+  expect refusal_of(read, header + good_row.replace("FR;", "FR;".repeat(1_000)))
     == "400 line 2 of the term sheet: territories has more than 1000 names"
-  expect refusal_of(header + good_row + " ".repeat(5 << 20))
+  expect refusal_of(read, header + good_row + " ".repeat(5 << 20))
     == "413 a term sheet may have at most 5242880 bytes"
 }
 
 test "any rows are read or refused" (rows: List<u8>) {
-  outcome = refusal_of(concat([header, rows]))
+  outcome = refusal_of(read, concat([header, rows]))
   expect outcome.starts_with("400 ") or outcome == "it was read"
 }
 
@@ -94,7 +92,7 @@ test "a cell gives just the names that it lists, however they're separated" (gap
 
   var sheet = "{header}A,\"{list}\",\"{list}\",2027-01-01,2027-07-01,no"
   if list.has(',') and (list.has('\n') or list.has('\r')) {
-    expect refusal_of(sheet).starts_with("400 line 2 ")
+    expect refusal_of(read, sheet).starts_with("400 line 2 ")
     sheet = sheet.replace(list, list.replace(",", ";"))
   }
 
@@ -113,5 +111,5 @@ test "a line of spaces isn't a grant" {
 
 test "a blank row is skipped only if it keeps the rule for several lines" {
   expect read("{header}\"\n\",,,,,\n{good_row}") == [Term { line: 4, grant: grant() }]
-  expect refusal_of("{header}\"\n\"\n{good_row}").starts_with("400 line 2 ")
+  expect refusal_of(read, "{header}\"\n\"\n{good_row}").starts_with("400 line 2 ")
 }
