@@ -1,37 +1,17 @@
 #!/bin/sh
 # Sends the built server the largest uploads that it allows, kills it, and reads them back.
 # Then it sends many at once.
-# PROGRAM is the server, and PORT and URL are where it should listen.
 set -e
+. "$(dirname "$0")/helpers.sh"
 export ADMIN_NAME=admin ADMIN_PASSWORD='a long password'
 
-start() {
-  "$PROGRAM" >>server.log 2>&1 &
-  server=$!
-  curl -fs -o /dev/null --retry 60 --retry-delay 1 --retry-connrefused "$URL/healthz"
-}
+count() { grep -o "$1" reply | wc -l | tr -d ' '; }
 
-# Usage: call STATUS TOKEN PATH [CURL OPTIONS]. The body is left in the file `reply`.
-call() {
-  wanted=$1 token=$2 path=$3
-  shift 3
-  got=$(curl -s -o reply -w '%{http_code} %{time_total}' -H "Authorization: Bearer $token" "$@" "$URL$path")
-  echo "$path: $got s"
-  [ "${got% *}" = "$wanted" ] || { head -c 500 reply; tail -n 5 server.log; exit 1; }
-}
-
-field() { grep -o "\"$1\":\"*[^\",}]*" reply | head -n 1 | sed 's/^[^:]*:"*//'; }
-count() { grep -o "$1" reply | wc -l; }
-same() { [ "$1" -eq "$2" ] || { echo "got $1, and not $2"; exit 1; }; }
-
-trap 'kill -9 $server 2>/dev/null || true' EXIT
 start
-curl -fs -o reply "$URL/login" -d "name=$ADMIN_NAME" -d "password=$ADMIN_PASSWORD"
-manager=$(field token)
-call 201 "$manager" /broadcasters -H 'Content-Type: application/json' -d '{"name":"Arte"}'
-call 201 "$manager" "/broadcasters/$(field id)/keys" -H 'Content-Type: application/json' -d '{"label":"a"}'
-script=$(field key)
-call 201 "$manager" /broadcasters -H 'Content-Type: application/json' -d '{"name":"ZDF"}'
+log_in
+send_json 201 POST /broadcasters '{"name":"Arte"}'
+add_key "$(field id)"
+send_json 201 POST /broadcasters '{"name":"ZDF"}'
 rival=$(field id)
 
 # Usage: term_sheet TITLES. Spreads 5,000 exclusive grants, each for its own territories, over the titles.
@@ -82,8 +62,7 @@ call 201 "$manager" /contracts -F contract=@small.pdf -F terms=@long.csv
 call 201 "$script" /reports -F report=@long.csv
 same "$(field accepted)" 100000
 
-kill -9 $server
-wait $server || true
+crash
 start
 call 200 "$manager" "/contracts/$contract"
 same "$(count '"line"')" 5000
@@ -96,18 +75,14 @@ same "$(count "$contract")" 100000
 call 200 "$manager" "/reports/$late/rejected.csv"
 same "$(count outside_window)" 100000
 
-# Usage: move_end STATUS CONTRACT END. Moves the last of the contract's 5,000 grants.
-move_end() {
-  call "$1" "$manager" "/contracts/$2/grants/5001/end" -X PUT -H 'Content-Type: application/json' -d "{\"end\":\"$3\"}"
-}
-
-move_end 409 "$contract" 2027-12-31
-move_end 200 "$one_title" 2029-01-01
+# Line 5001 has the last of each contract's 5,000 grants.
+move_end 409 "$contract" 5001 2027-12-31
+move_end 200 "$one_title" 5001 2029-01-01
 same "$(count '"line"')" 5000
 same "$(count end_history)" 1
 
 # Once the contract is a rival's, every row under it is a breach, whatever its verdict.
-call 200 "$manager" "/contracts/$contract/licensee" -X PUT -H 'Content-Type: application/json' -d "{\"licensee\":\"$rival\"}"
+name_licensee "$contract" "$rival"
 same "$(count '"line"')" 5000
 call 200 "$manager" "/reports/$in_time/breaches.csv"
 same "$(count ",accepted,$contract,")" 100000
@@ -118,8 +93,7 @@ same "$(count ",rejected,$contract,")" 100000
 call 200 "$manager" "/grants?licensee=$rival&title=film+999+of"
 same "$(count '"line"')" 5
 
-kill $server
-wait $server
+stop
 
 # A report takes far more memory while it's judged than it took to send, so these don't all fit.
 export STET_MEMORY=1G
@@ -137,5 +111,4 @@ sort statuses | uniq -c
 same "$(grep -c 201 statuses)" 1
 same "$(grep -c 200 statuses)" 49
 
-kill $server
-wait $server
+stop
