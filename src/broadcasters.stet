@@ -7,6 +7,7 @@ import server/api_keys
 import server/http { Created, Reply, Request, Response, SignedIn }
 import server/members
 import server/verbs { Verbs }
+import ./conflicts
 import ./paging { PageSize, usual_page_size }
 import ./state { Broadcaster, BroadcasterName, State, database }
 
@@ -27,18 +28,11 @@ data BroadcasterView is Json { id: Text, name: Text }
 
 fn add(manager: SignedIn<Text>, request: Request, new: NewBroadcaster) -> Response {
   database.write(request, manager, (state, tx) => {
-    if state.find_namesake(new.name) is some(stored) { return name_taken(stored) }
+    if state.find_namesake(new.name) is some(stored) { return conflicts.name_taken(stored) }
     id = tx.new_id()
     state.broadcasters.insert(id, Broadcaster { name: new.name })
     Created(BroadcasterView { id, name: new.name }).respond()
   })
-}
-
-data NameTaken is Json { error: Text, message: Text, broadcaster: Text }
-
-fn name_taken(by: Str) -> Response {
-  message = "nothing was stored, because a broadcaster already has that name"
-  http.json(409, json.encode(NameTaken { error: "name_taken", message, broadcaster: by }))
 }
 
 data Wanted is http.Query { from: Text = "", limit: PageSize = usual_page_size }

@@ -7,9 +7,9 @@ import server/attachments
 import server/http { Request, Response, SignedIn }
 import server/saved_state { Tx }
 import server/verbs { Verbs }
+import ./conflicts
 import ./grants { GrantView }
-import ./registry { Collision, Contract, GrantKey, Hashes, Naming, Registry, try_adding }
-import ./report_log { LastAiring }
+import ./registry { Collision, Contract, Hashes, Naming, Registry, try_adding }
 import ./state { State, database }
 import ./term_sheet
 import ./uploads
@@ -84,7 +84,11 @@ fn upload(manager: SignedIn<Text>, request: Request, body: http.Body) -> Respons
     }
 
     collisions = try_adding(state.registry.grants, unsaved_id, terms).collisions
-    if collisions.is_empty() { none } else { some(refusal(unsaved_id, collisions)) }
+    if collisions.is_empty() {
+      none
+    } else {
+      some(conflicts.colliding_terms(unsaved_id, collisions))
+    }
   })
 
   // The write saves nothing, but checks that the manager hasn't been disabled since they began.
@@ -126,37 +130,15 @@ fn upload(manager: SignedIn<Text>, request: Request, body: http.Body) -> Respons
       }
 
       tx.rollback()  // Otherwise the store would record that an id had been used.
-      refusal(id, collisions)
+      conflicts.colliding_terms(id, collisions)
     },
   )
 }
 
-// `with_contract` is left out if the other grant is in the same term sheet.
-data CollisionView is Json { line: Int, with_contract: Text?, with_line: Int }
-data Refusal is Json { error: Text, message: Text, collisions: List<CollisionView> }
-
-fn refusal(refused_id: Str, collisions: [Collision]) -> Response {
-  listed = collisions.map(collision => {
-    (_, contract, with_line) = collision.other
-    with_contract: Text? = if contract == refused_id { none } else { contract }
-    CollisionView { line: collision.line, with_contract, with_line }
-  })
-
-  message = "nothing was stored, because these grants would share exclusive rights"
-  http.json(409, json.encode(Refusal { error: "collision", message, collisions: listed }))
-}
-
-data LicenseeRefusal is Json { error: Text, message: Text, contract: Text }
-
 // Refuses a repeat of the stored contract `id` if it names any licensee but the present one.
 fn licensee_refusal(registry: Registry, id: Str, named: Str?) -> Response? {
   if named is none or registry.licensee_of(id) == named { return none }
-  message = "nothing was changed, because these files are already stored without that licensee"
-  http.json(409, json.encode(LicenseeRefusal {
-    error: "different_licensee",
-    message,
-    contract: id,
-  }))
+  conflicts.different_licensee(id)
 }
 
 data NewLicensee is Json { licensee: Text }
@@ -189,38 +171,16 @@ fn set_end(manager: SignedIn<Text>, request: Request, id: Str, line: Int, new: N
       fail error.bad_request("the end must be after the grant's start")
     }
 
-    if state.log.airing_left_out(key, new.end) is some(last) { return usage_refusal(last) }
+    if state.log.airing_left_out(key, new.end) is some(last) {
+      return conflicts.accepted_usage(last)
+    }
+
     if state.registry.move_end(key, new.end, tx.user_id, tx.now) is some(other) {
-      return move_refusal(line, other)
+      return conflicts.colliding_move(Collision { line, other })
     }
 
     http.json_of(200, view(state.registry, id))
   })
-}
-
-fn move_refusal(line: Int, other: GrantKey) -> Response {
-  collisions = [CollisionView { line, with_contract: other.1, with_line: other.2 }]
-  message = "nothing was changed, because the added days would share exclusive rights"
-  http.json(409, json.encode(Refusal { error: "collision", message, collisions }))
-}
-
-data UsageRefusal is Json {
-  error: Text,
-  message: Text,
-  air_date: Date,
-  report: Text,
-  report_line: Int,
-}
-
-fn usage_refusal(last: LastAiring) -> Response {
-  message = "nothing was changed, because the end must be after the grant's last accepted airing"
-  http.json(409, json.encode(UsageRefusal {
-    error: "accepted_usage",
-    message,
-    air_date: last.date,
-    report: last.row.0,
-    report_line: last.row.1,
-  }))
 }
 
 fn show(_manager: SignedIn<Text>, request: Request, id: Str) -> ContractView {

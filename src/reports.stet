@@ -7,6 +7,7 @@ import server/rate
 import server/slots
 import server/verbs { Verbs }
 import ./broadcasters
+import ./conflicts
 import ./paging { PageSize, usual_page_size }
 import ./report_file
 import ./report_log { Delivery, Report, ReportLog }
@@ -105,27 +106,10 @@ fn judge_and_store(
       }
       :repeat(id, report) => http.json_of(200, view(state.log, id, report))
       :no_such_report => fail error.not_found()
-      :already_replaced(id) => already_replaced(id)
-      :already_counted(id) => already_counted(id)
+      :already_replaced(id) => conflicts.already_replaced(id)
+      :already_counted(id) => conflicts.already_counted(id)
     }
   })
-}
-
-data Conflict is Json {
-  error: Text,
-  message: Text,
-  replaced_by: Text? = none,
-  report: Text? = none,
-}
-
-fn already_replaced(by: Str) -> Response {
-  message = "nothing was stored, because that report has already been replaced"
-  http.json(409, json.encode(Conflict { error: "already_replaced", message, replaced_by: by }))
-}
-
-fn already_counted(by: Str) -> Response {
-  message = "nothing was stored, because another report already counts rows of this file"
-  http.json(409, json.encode(Conflict { error: "already_counted", message, report: by }))
 }
 
 data Wanted is http.Query { broadcaster: Text?, from: Text = "", limit: PageSize = usual_page_size }
