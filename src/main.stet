@@ -14,8 +14,11 @@ import server/saved_state
 import server/saved_state_disk
 import server/store
 import ./broadcasters
+import ./contract_upload
 import ./contracts
+import ./ends
 import ./grants
+import ./licensees
 import ./managers
 import ./report_sheets
 import ./reports
@@ -24,7 +27,10 @@ import ./state { database }
 fn add_routes(edit router: http.Router<Text>) {
   managers.add_routes(edit router)
   broadcasters.add_routes(edit router)
+  contract_upload.add_routes(edit router)
   contracts.add_routes(edit router)
+  licensees.add_routes(edit router)
+  ends.add_routes(edit router)
   grants.add_routes(edit router)
   reports.add_routes(edit router)
   report_sheets.add_routes(edit router)
