@@ -1,15 +1,17 @@
 // Takes a signed contract with its term sheet, and stores both or neither.
+import multipart
 import streams
 import server/attachments
 import server/http { Request, Response, SignedIn }
+import server/saved_state { Tx }
 import server/verbs { Verbs }
 import ./conflicts
 import ./contracts
 import ./licensees { check_licensee, naming_in }
 import ./registry { Contract, Hashes, Registry, try_adding }
-import ./state { database }
-import ./term_sheet
-import ./uploads
+import ./state { State, database }
+import ./term_sheet { Term }
+import ./uploads { Upload }
 
 const max_upload_bytes = 50 << 20
 
@@ -22,8 +24,34 @@ pub fn add_routes(edit router: http.Router<Text>) {
   router.with(large, group => group.write("POST /contracts", upload))
 }
 
+// What a manager has sent, once its form and its term sheet have been read.
+data Sent { document: Upload, terms: List<Term>, hashes: Hashes, licensee: Str? }
+
 fn upload(manager: SignedIn<Text>, request: Request, body: http.Body) -> Response {
   form = uploads.read_form(request, body, files: ["contract", "terms"], text: "licensee")
+  sent = read_sent(request, form)
+
+  // A refused contract's document shouldn't reach the disk, so look for a refusal before saving it.
+  if database.read(request, state => foresee_refusal(state, sent)) is some(reply) {
+    // This write saves nothing, but checks that the manager hasn't been disabled since they began.
+    return database.write(request, manager, (_, _) => reply)
+  }
+
+  // A rival contract, a naming or a move may still be stored first, so `store` decides afresh. The
+  // library deletes the document again unless a new contract holds it.
+  var at: Size = 0
+  attachments.create(
+    manager,
+    manager.id,
+    database.upload_folder(),
+    max_upload_bytes,
+    () => streams.next_from(sent.document.content, edit at),
+    database,
+    (state, tx, saved) => store(edit state, edit tx, sent, saved),
+  )
+}
+
+fn read_sent(request: Request, form: multipart.Form) -> Sent {
   (document, sheet) = (uploads.file_in(form, "contract"), uploads.file_in(form, "terms"))
   licensee = uploads.text_in(form, "licensee")
   (terms, hashes) = request.compute(() => {
@@ -33,68 +61,57 @@ fn upload(manager: SignedIn<Text>, request: Request, body: http.Body) -> Respons
     )
   })
 
-  // A refused contract's document shouldn't reach the disk, so look for a reason to refuse it
-  // before saving it. A repeat would collide with itself.
-  known_refusal = database.read(request, state => {
-    if licensee is some(named) { check_licensee(state, named) }
-    if state.registry.find_same_upload(hashes) is some(earlier) {
-      return licensee_refusal(state.registry, earlier, licensee)
-    }
-
-    collisions = try_adding(state.registry.grants, unsaved_id, terms).collisions
-    if collisions.is_empty() {
-      none
-    } else {
-      some(conflicts.colliding_terms(unsaved_id, collisions))
-    }
-  })
-
-  // The write saves nothing, but checks that the manager hasn't been disabled since they began.
-  if known_refusal is some(reply) { return database.write(request, manager, (_, _) => reply) }
-
-  // A rival contract, a naming or a move may still be stored first. The library then deletes the
-  // document again.
-  var sent: Size = 0
-  attachments.create(
-    manager,
-    manager.id,
-    database.upload_folder(),
-    max_upload_bytes,
-    () => streams.next_from(document.content, edit sent),
-    database,
-    (state, tx, file) => {
-      contract = Contract {
-        document: file,
-        file_name: document.name,
-        term_sheet_sha256: hashes.term_sheet,
-        uploaded_by: tx.user_id,
-        uploaded_at: tx.now,
-      }
-
-      if state.registry.find_same_upload(hashes) is some(earlier) {
-        return licensee_refusal(state.registry, earlier, licensee)
-          else http.json_of(200, contracts.view(state.registry, earlier))
-      }
-
-      id = tx.new_id()
-      collisions = state.registry.add(id, contract, terms)
-      if collisions.is_empty() {
-        if licensee is some(named) {
-          check_licensee(state, named)
-          state.registry.name_licensee(id, naming_in(tx, named))
-        }
-
-        return http.json_of(201, contracts.view(state.registry, id))
-      }
-
-      tx.rollback()  // Otherwise the store would record that an id had been used.
-      conflicts.colliding_terms(id, collisions)
-    },
-  )
+  Sent { document, terms, hashes, licensee }
 }
 
-// Refuses a repeat of the stored contract `id` if it names any licensee but the present one.
-fn licensee_refusal(registry: Registry, id: Str, named: Str?) -> Response? {
-  if named is none or registry.licensee_of(id) == named { return none }
-  conflicts.different_licensee(id)
+// A `new` upload is stored unless its grants collide. That's asked last, since a repeat would
+// collide with itself, and it's left to the caller, since adding the grants is what finds out.
+type Admission = new | repeat(id: Text) | refused(Response)
+
+// Fails with 400 if the licensee is unknown.
+fn admit(state: State, sent: Sent) -> Admission {
+  if sent.licensee is some(named) { check_licensee(state, named) }
+  id = state.registry.find_same_upload(sent.hashes) else return :new
+  if sent.licensee is none or state.registry.licensee_of(id) == sent.licensee { return :repeat(id) }
+  :refused(conflicts.different_licensee(id))
+}
+
+// Returns the refusal that `store` would give now, if any.
+fn foresee_refusal(state: State, sent: Sent) -> Response? {
+  match admit(state, sent) {
+    :refused(reply) => reply
+    :repeat(_) => none
+    :new => {
+      collisions = try_adding(state.registry.grants, unsaved_id, sent.terms).collisions
+      if collisions.is_empty() { none } else { conflicts.colliding_terms(unsaved_id, collisions) }
+    }
+  }
+}
+
+fn store(edit state: State, edit tx: Tx, sent: Sent, saved: attachments.File) -> Response {
+  match admit(state, sent) {
+    :refused(reply) => reply
+    :repeat(id) => http.json_of(200, contracts.view(state.registry, id))
+    :new => add_new(edit state.registry, edit tx, sent, saved)
+  }
+}
+
+fn add_new(edit registry: Registry, edit tx: Tx, sent: Sent, saved: attachments.File) -> Response {
+  contract = Contract {
+    document: saved,
+    file_name: sent.document.name,
+    term_sheet_sha256: sent.hashes.term_sheet,
+    uploaded_by: tx.user_id,
+    uploaded_at: tx.now,
+  }
+
+  id = tx.new_id()
+  collisions = registry.add(id, contract, sent.terms)
+  if not collisions.is_empty() {
+    tx.rollback()  // Otherwise the store would record that an id had been used.
+    return conflicts.colliding_terms(id, collisions)
+  }
+
+  if sent.licensee is some(named) { registry.name_licensee(id, naming_in(tx, named)) }
+  http.json_of(201, contracts.view(registry, id))
 }
