@@ -1,6 +1,7 @@
 // Finds the rows of a report that another broadcaster's exclusive grant covers. Unlike a verdict, a
 // breach isn't stored, so it goes by the grants and licensees of the moment.
-import ./registry { Filed, GrantKey, Registry }
+import ./grant_keys { GrantKey, contract_of }
+import ./registry { Filed, Registry }
 import ./report_log { ReportLog }
 import ./rights { Airing }
 
@@ -13,13 +14,15 @@ pub fn find_all(registry: Registry, log: ReportLog, id: Str, broadcaster: Str) -
   for row in log.usage.all().under(id) {
     airing = row.value().airing
     grant = rivals.find_breached(registry, airing) else continue
-    found.push(Breach { line: row.key().1, airing, was_accepted: true, grant })
+    (_, line) = row.key()
+    found.push(Breach { line, airing, was_accepted: true, grant })
   }
 
   for row in log.rejections.all().under(id) {
     :unlicensed(airing, _) = row.value() else continue
     grant = rivals.find_breached(registry, airing) else continue
-    found.push(Breach { line: row.key().1, airing, was_accepted: false, grant })
+    (_, line) = row.key()
+    found.push(Breach { line, airing, was_accepted: false, grant })
   }
 
   found.sort_by_int(breach => breach.line)
@@ -34,7 +37,7 @@ fn Rivals.find_breached(edit self, registry: Registry, airing: Airing) -> GrantK
   title = airing.title.key
   grants = @by_title.get_or_insert_by(title, () => {
     registry.grants_of(title).filter(filed => {
-      filed.grant.is_exclusive and registry.standing(filed.key.1, @broadcaster) is :rival
+      filed.grant.is_exclusive and registry.standing(contract_of(filed.key), @broadcaster) is :rival
     })
   })
 

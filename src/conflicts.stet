@@ -2,6 +2,7 @@
 import json { Json }
 import time { Date }
 import server/http { Response }
+import ./grant_keys { contract_of, line_of }
 import ./registry { Collision }
 import ./report_log { LastAiring }
 
@@ -24,9 +25,9 @@ data CollisionView is Json { line: Int, with_contract: Text?, with_line: Int }
 
 // `refused` is the id of a contract that wasn't stored, so `with_contract` never shows it.
 fn view(collision: Collision, refused: Str? = none) -> CollisionView {
-  (_, contract, with_line) = collision.other
+  contract = contract_of(collision.other)
   with_contract: Text? = if refused == contract { none } else { contract }
-  CollisionView { line: collision.line, with_contract, with_line }
+  CollisionView { line: collision.line, with_contract, with_line: line_of(collision.other) }
 }
 
 pub fn colliding_terms(refused: Str, collisions: [Collision]) -> Response {

@@ -20,7 +20,7 @@ data NewEnd is Json { end: Date }
 
 fn set_end(manager: SignedIn<Text>, request: Request, id: Str, line: Int, new: NewEnd) -> Response {
   database.write(request, manager, (state, tx) => {
-    (key, grant) = error.found(state.registry.grants_in(id).first_where(((at, _)) => at.2 == line))
+    (key, grant) = error.found(state.registry.grant_on(id, line))
     if new.end <= grant.window.start {
       fail error.bad_request("the end must be after the grant's start")
     }

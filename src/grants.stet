@@ -4,9 +4,9 @@ import time { Date }
 import server/http { Request, SignedIn }
 import server/verbs { Verbs }
 import ./broadcasters
+import ./grant_keys { GrantKey, contract_of, line_of, title_of }
 import ./names
 import ./paging { PageSize, usual_page_size }
-import ./registry { GrantKey }
 import ./rights { Grant, Move }
 import ./state { database }
 
@@ -30,15 +30,14 @@ pub data GrantView is Json {
 }
 
 pub fn view(key: GrantKey, grant: Grant, licensee: Text?) -> GrantView {
-  (_, contract, line) = key
   moves = grant.end_history.map(move => {
     Move { from, to, changed_by, changed_at } = move
     MoveView { from, to, changed_by, changed_at }
   })
 
   GrantView {
-    contract,
-    line,
+    contract: contract_of(key),
+    line: line_of(key),
     title: grant.title.text,
     territories: grant.territories.texts,
     media: grant.media.texts,
@@ -68,8 +67,8 @@ fn search(_manager: SignedIn<Text>, request: Request, wanted: Search) -> Found {
     if wanted.licensee is some(id) and id != no_licensee { broadcasters.check_exists(state, id) }
     part = names.key_of(wanted.title)
     page = state.registry.grants.all().page(wanted.from, wanted.limit, (key, grant) => {
-      if not key.0.contains(part) { return none }
-      licensee = state.registry.licensee_of(key.1)
+      if not title_of(key).contains(part) { return none }
+      licensee = state.registry.licensee_of(contract_of(key))
       if wanted.licensee is some(id) and id != (licensee else no_licensee) { return none }
       some(view(key, grant.value, licensee))
     })

@@ -2,6 +2,7 @@
 import time { Date }
 import server/attachments
 import server/store
+import ./grant_keys { GrantKey, contract_of, line_of, title_of }
 import ./names
 import ./rights { Grant, Move, Window }
 import ./term_sheet { Term }
@@ -13,9 +14,6 @@ pub data Contract {
   uploaded_by: Text,
   uploaded_at: Moment,
 }
-
-// A title's key, a contract's id, and a line of that contract's term sheet.
-pub type GrantKey = (Text, Text, Int)
 
 // A manager's word on which broadcaster bought a contract. The latest one stands.
 pub data Naming { licensee: Text, named_by: Text, named_at: Moment }
@@ -34,7 +32,7 @@ pub ContractIndexes is store.Indexes<Text, Contract> {
 pub data GrantIndexes { contract: store.Index<Text> }
 
 pub GrantIndexes is store.Indexes<GrantKey, Frozen<Grant>> {
-  fn add_keys(edit self, key: GrantKey, _grant: Frozen<Grant>) { @contract.add(key.1) }
+  fn add_keys(edit self, key: GrantKey, _grant: Frozen<Grant>) { @contract.add(contract_of(key)) }
 }
 
 // The rows are Frozen so that a walk over a title's grants doesn't copy each of them.
@@ -64,7 +62,7 @@ pub fn Registry.new() -> Registry { Registry {} }
 // Whether a walk under a title's key reaches all of that title's grants.
 pub spec fn is_filed_by_title(grants: Grants) -> Bool {
   every key: GrantKey {
-    if grants.row(key) is some(grant) { key.0 == grant.title.key }
+    if grants.row(key) is some(grant) { title_of(key) == grant.title.key }
   }
 }
 
@@ -87,7 +85,7 @@ pub spec fn is_sound(grants: Grants) -> Bool {
 pub data Collision { line: Int, other: GrantKey }
 
 spec fn is_key_of(key: GrantKey, id: Str, term: Term) -> Bool {
-  key.0 == term.grant.title.key and key.1 == id and key.2 == term.line
+  title_of(key) == term.grant.title.key and contract_of(key) == id and line_of(key) == term.line
 }
 
 spec fn has_all(grants: Grants, id: Str, terms: [Term]) -> Bool {
@@ -179,13 +177,13 @@ pub fn find_collision(grants: Grants, key: GrantKey, grant: Grant) -> GrantKey? 
 
   claim if result is none {
     every at: GrantKey {
-      if at.0 == key.0 and at != key and grants.row(at) is some(other) {
+      if title_of(at) == title_of(key) and at != key and grants.row(at) is some(other) {
         not grant.collides_with(other.value)
       }
     }
   }
 
-  for row in grants.all().under(key.0) {
+  for row in grants.all().under(title_of(key)) {
     if grant.collides_with(row.value().value) and row.key() != key { return row.key() }
   }
 
@@ -261,7 +259,14 @@ pub fn Registry.find_same_upload(self, sent: Hashes) -> Text? {
 
 // Returns a contract's grants, in the order of its term sheet.
 pub fn Registry.grants_in(self, contract_id: Str) -> List<(GrantKey, Frozen<Grant>)> {
-  @grants.all_with_key(it => it.contract, contract_id).to_list().sorted_by(((key, _)) => key.2)
+  @grants
+    .all_with_key(it => it.contract, contract_id)
+    .to_list()
+    .sorted_by(((key, _)) => line_of(key))
+}
+
+pub fn Registry.grant_on(self, contract_id: Str, line: Int) -> (GrantKey, Frozen<Grant>)? {
+  @grants_in(contract_id).first_where(((key, _)) => line_of(key) == line)
 }
 
 // The licensee in the last place of a contract's history. Claims use this, and the code doesn't.
@@ -318,9 +323,9 @@ pub spec fn is_in_key_order(grants: [Filed]) -> Bool {
 
 // Returns the grants that are filed under a title's key, in the order that they were stored.
 pub fn Registry.grants_of(self, title: Str) -> List<Filed> {
-  claim every filed in result { @has_filed(filed) and filed.key.0 == title }
+  claim every filed in result { @has_filed(filed) and title_of(filed.key) == title }
   claim every key: GrantKey {
-    if @grants.row(key) is not none and key.0 == title {
+    if @grants.row(key) is not none and title_of(key) == title {
       any filed in result { filed.key == key }
     }
   }
@@ -329,9 +334,11 @@ pub fn Registry.grants_of(self, title: Str) -> List<Filed> {
 
   var found = List<Filed>()
   for row in @grants.all().under(title) {
-    invariant every filed in found { @has_filed(filed) and filed.key.0 == title }
+    invariant every filed in found { @has_filed(filed) and title_of(filed.key) == title }
     invariant every key: GrantKey {
-      if @grants.row(key) is not none and key.0 == title and not _rest.rows_left().has(key) {
+      if @grants.row(key) is not none
+          and title_of(key) == title
+          and not _rest.rows_left().has(key) {
         any filed in found { filed.key == key }
       }
     }

@@ -30,7 +30,7 @@ test "one collision keeps out the whole contract, whichever grant is the exclusi
 test "the grants of one term sheet can't collide with each other" {
   var registry = Registry()
   collisions = add_contract(edit registry, "a", [grant(is_exclusive: true), grant(), grant()])
-  expect collisions.map(found => (found.line, found.other.2)) == [(3, 2), (4, 2)]
+  expect collisions.map(found => (found.line, line_of(found.other))) == [(3, 2), (4, 2)]
   expect registry.contracts.size() == 0 and registry.grants.size() == 0
 }
 

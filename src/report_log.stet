@@ -1,7 +1,7 @@
 // The stored reports, with their accepted and rejected rows. Only this module can edit them.
 import time { Date }
 import server/store
-import ./registry { GrantKey }
+import ./grant_keys { GrantKey, contract_of, line_of }
 import ./usage { JudgedRow, Rejection, Usage, Verdict }
 
 // Who sent a report's file, and when. `replaces` is the id of the report that it corrects. That
@@ -37,8 +37,11 @@ pub ReportIndexes is store.Indexes<Text, Report> {
   }
 }
 
-// A contract's id, and a line of its term sheet. Unlike a GrantKey, it has no name to upgrade.
+// How `last_airings` files a grant: by its contract and line, so that a new version of the names
+// has nothing to upgrade there. Every other table and module goes by the whole GrantKey.
 pub type GrantLine = (Text, Int)
+
+fn without_title(grant: GrantKey) -> GrantLine { (contract_of(grant), line_of(grant)) }
 
 // Of the rows that were accepted under a grant, one with the latest air date.
 pub data LastAiring { date: Date, row: RowKey }
@@ -67,7 +70,8 @@ pub spec fn ReportLog.adds_up(self) -> Bool {
 }
 
 spec fn is_noted(used: Usage, last_airings: LastAirings) -> Bool {
-  last_airings.row((used.grant.1, used.grant.2)) is some(last) and used.airing.date <= last.date
+  last_airings.row((contract_of(used.grant), line_of(used.grant))) is some(last)
+    and used.airing.date <= last.date
 }
 
 // Whether no accepted row is later than the last airing that's noted for its grant.
@@ -102,7 +106,8 @@ spec fn ReportLog.adds_only(self, was: ReportLog, id: Str, rows: [JudgedRow]) ->
 }
 
 spec fn is_among(rows: [JudgedRow], id: Str, key: RowKey, verdict: Verdict) -> Bool {
-  key.0 == id and any row in rows { row.line == key.1 and identical(row.verdict, verdict) }
+  (report, line) = key
+  report == id and any row in rows { row.line == line and identical(row.verdict, verdict) }
 }
 
 pub fn ReportLog.add(edit self, id: Str, take delivery: Delivery, rows: [JudgedRow]) -> Report {
@@ -151,7 +156,7 @@ pub fn ReportLog.add(edit self, id: Str, take delivery: Delivery, rows: [JudgedR
 }
 
 fn note_airing(edit last_airings: LastAirings, row: RowKey, used: Usage) {
-  grant: GrantLine = (used.grant.1, used.grant.2)
+  grant = without_title(used.grant)
   date = used.airing.date
   if last_airings.get(grant) is some(last) and date <= last.date { return }
   last_airings.put(grant, LastAiring { date, row })
@@ -159,13 +164,20 @@ fn note_airing(edit last_airings: LastAirings, row: RowKey, used: Usage) {
 
 // Returns the last airing that was accepted under a grant, even in a report that's been replaced.
 pub fn ReportLog.last_airing(self, grant: GrantKey) -> LastAiring? {
-  @last_airings.get((grant.1, grant.2))
+  @last_airings.get(without_title(grant))
 }
 
 // Returns that airing if the grant would no longer cover it, were it to end on `end`.
 pub fn ReportLog.airing_left_out(self, grant: GrantKey, end: Date) -> LastAiring? {
   last = try @last_airing(grant)
   if last.date < end { none } else { last }
+}
+
+// Whether the row that `last` names was accepted under that grant, and for that date.
+pub fn ReportLog.bears_out(self, grant: GrantLine, last: LastAiring) -> Bool {
+  @usage.get(last.row) is some(used)
+    and without_title(used.grant) == grant
+    and used.airing.date == last.date
 }
 
 // Returns the row of each grant's last airing, if an earlier build stored usage without noting any.

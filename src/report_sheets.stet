@@ -6,6 +6,7 @@ import server/http { Request, Response, SignedIn }
 import server/sheets
 import server/verbs { Verbs }
 import ./breaches { Breach }
+import ./grant_keys { GrantKey, contract_of, line_of }
 import ./rights { Airing }
 import ./state { State, database }
 import ./usage { Rejection }
@@ -26,7 +27,8 @@ fn download_rejected(_manager: SignedIn<Text>, request: Request, id: Str) -> Res
     _ = error.found(state.log.reports.get(id))
     var sheet = new_sheet(["code", "reason", "unread_row"])
     for row in state.log.rejections.all().under(id) {
-      sheet.write_row(rejection_cells(row.key().1, row.value()))
+      (_, line) = row.key()
+      sheet.write_row(rejection_cells(line, row.value()))
     }
 
     sheets.download("rejected-{id}.csv", sheet)
@@ -45,9 +47,8 @@ fn download_accepted(_manager: SignedIn<Text>, request: Request, id: Str) -> Res
     _ = error.found(state.log.reports.get(id))
     var sheet = new_sheet(["contract", "contract_line"])
     for row in state.log.usage.all().under(id) {
-      used = row.value()
-      (_, contract, contract_line) = used.grant
-      sheet.write_row(airing_cells(row.key().1, used.airing) + [contract, "{contract_line}"])
+      ((_, line), used) = (row.key(), row.value())
+      sheet.write_row(airing_cells(line, used.airing) + grant_cells(used.grant))
     }
 
     sheets.download("accepted-{id}.csv", sheet)
@@ -67,12 +68,14 @@ fn download_breaches(_manager: SignedIn<Text>, request: Request, id: Str) -> Res
 }
 
 fn breach_cells(state: State, breach: Breach) -> List<Text> {
-  (_, contract, contract_line) = breach.grant
-  licensee = state.registry.licensee_of(contract) else panic("an open grant makes no breach")
+  licensee = state.registry.licensee_of(contract_of(breach.grant))
+    else panic("an open grant makes no breach")
   holder = state.broadcasters.get(licensee) else panic("a licensee is a stored broadcaster")
-  verdict = if breach.was_accepted { "accepted" } else { "rejected" }
+  verdict: Text = if breach.was_accepted { "accepted" } else { "rejected" }
   airing_cells(breach.line, breach.airing)
-    + [verdict, contract, "{contract_line}", licensee, holder.name]
+    + [verdict]
+    + grant_cells(breach.grant)
+    + [licensee, holder.name]
 }
 
 // These hold names, which a spreadsheet mustn't take for numbers or dates.
@@ -93,3 +96,5 @@ fn new_sheet(last_headings: [Text]) -> csv.Writer {
 fn airing_cells(line: Int, airing: Airing) -> List<Text> {
   ["{line}", airing.title.text, airing.territory.text, airing.medium.text, "{airing.date}"]
 }
+
+fn grant_cells(grant: GrantKey) -> List<Text> { [contract_of(grant), "{line_of(grant)}"] }

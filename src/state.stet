@@ -1,8 +1,9 @@
 // The stored data, and the rules that every change to it has to follow.
 import server/saved_state { Tx }
 import server/store
+import ./grant_keys { GrantKey, contract_of, title_of }
 import ./names
-import ./registry { GrantKey, Grants, Registry, find_collision, is_sound }
+import ./registry { Grants, Registry, find_collision, is_sound }
 import ./report_log { ReportLog, RowKey }
 import ./rights { Airing, licenses }
 import ./usage { is_licensed }
@@ -93,7 +94,7 @@ pub State is saved_state.Stored {
     proved require kept_only_end_moves
 
     has_contract = grants.all_changes(before.registry.grants, (key, was, _) => {
-      was is not none or contracts.has(key.1)
+      was is not none or contracts.has(contract_of(key))
     })
 
     kept_has_contract = tx.keeps_rule("a grant has its signed contract", has_contract)
@@ -118,7 +119,7 @@ pub State is saved_state.Stored {
         return find_collision(grants, key, added) is none
       }
 
-      key.0 == grant.title.key and find_collision(grants, key, grant.value) is none
+      title_of(key) == grant.title.key and find_collision(grants, key, grant.value) is none
     })
 
     tx.guard_rule("exclusive rights are never shared", no_collision)
@@ -136,17 +137,15 @@ pub State is saved_state.Stored {
     // That no accepted row is later is proved below. Checking it too would slow every report.
     is_real_airing = last_airings.all_changes(before.log.last_airings, (grant, was, new) => {
       last = new else return false
-      used = usage.get(last.row) else return false
-      (used.grant.1, used.grant.2) == grant
-        and used.airing.date == last.date
-        and (was?.date else last.date) <= last.date
+      log.bears_out(grant, last) and (was?.date else last.date) <= last.date
     })
 
     tx.guard_rule("each grant's last accepted airing is noted", is_real_airing)
 
     // A later naming doesn't break this, since earlier verdicts stand.
     is_entitled = usage.all_changes(before.log.usage, ((id, _), _, new) => {
-      licensee = registry.licensee_of(new?.grant.1 else return false) else return true
+      used = new else return false
+      licensee = registry.licensee_of(contract_of(used.grant)) else return true
       log.is_from(id, licensee)
     })
 

@@ -1,4 +1,5 @@
 // Takes generated files all the way into the State, and compares what happens with a plain model.
+import ./grant_keys { line_of }
 import ./model { Aired, Deal, Outcome, Signed }
 import ./report_file
 import ./report_log { Delivery }
@@ -36,7 +37,7 @@ fn check_report(edit state: State, stored: [Signed], id: Str, rows: [Aired]) {
 // Returns none unless the row is in just one of the two tables.
 fn stored_outcome(log: ReportLog, key: RowKey) -> Outcome? {
   match (log.usage.get(key), log.rejections.get(key)) {
-    (some(used), none) => :accepted(used.grant.1, used.grant.2)
+    (some(used), none) => :accepted(contract_of(used.grant), line_of(used.grant))
     (none, some(:unlicensed(_, gap))) => :rejected(gap.name)
     else => none
   }

@@ -1,7 +1,8 @@
 // Decides which rows of a report are accepted, and why each of the others is rejected.
 import server/store
+import ./grant_keys { GrantKey, contract_of, title_of }
 import ./names
-import ./registry { Filed, GrantKey, Grants, Registry, is_filed_by_title, is_in_key_order }
+import ./registry { Filed, Grants, Registry, is_filed_by_title, is_in_key_order }
 import ./report_file { Flaw, Reading, Row }
 import ./rights { Airing, Grant, licenses }
 
@@ -78,15 +79,15 @@ spec fn reaches(grant: Grant, gap: Gap, airing: Airing) -> Bool {
 
 // Whether the grant at `key` is in an open contract, or in one of the broadcaster's own.
 pub spec fn may_use(registry: Registry, broadcaster: Str, key: GrantKey) -> Bool {
-  licensee = registry.last_named(key.1)
+  licensee = registry.last_named(contract_of(key))
   licensee is none or licensee == broadcaster
 }
 
 // The broadcaster's own grants come before the open ones. After that, the keys of one title's
 // grants are in the order of their contracts' ids, and then of their lines.
 spec fn is_no_later(a: GrantKey, b: GrantKey, registry: Registry, broadcaster: Str) -> Bool {
-  is_own = registry.last_named(a.1) == broadcaster
-  if is_own == (registry.last_named(b.1) == broadcaster) { a <= b } else { is_own }
+  is_own = registry.last_named(contract_of(a)) == broadcaster
+  if is_own == (registry.last_named(contract_of(b)) == broadcaster) { a <= b } else { is_own }
 }
 
 // `outside_window` is true of any rejected airing, so a true reason may not be the right one.
@@ -149,7 +150,8 @@ pub proof fn rivals_make_no_difference(
 spec fn is_kept_in(a: Registry, b: Registry, broadcaster: Str) -> Bool {
   every key: GrantKey {
     if a.grants.row(key) is not none and may_use(a, broadcaster, key) {
-      identical(a.grants.row(key), b.grants.row(key)) and a.last_named(key.1) == b.last_named(key.1)
+      identical(a.grants.row(key), b.grants.row(key))
+        and a.last_named(contract_of(key)) == b.last_named(contract_of(key))
     }
   }
 }
@@ -174,12 +176,14 @@ fn Verdict.airing(self) -> read Airing? {
 // Whether `grants` are just those of a title that the broadcaster may use, in their order.
 spec fn are_usable(grants: [Filed], registry: Registry, broadcaster: Str, title: Str) -> Bool {
   are_all_usable = every filed in grants {
-    registry.has_filed(filed) and filed.key.0 == title and may_use(registry, broadcaster, filed.key)
+    registry.has_filed(filed)
+      and title_of(filed.key) == title
+      and may_use(registry, broadcaster, filed.key)
   }
 
   has_each = every key: GrantKey {
     if registry.grants.row(key) is not none
-        and key.0 == title
+        and title_of(key) == title
         and may_use(registry, broadcaster, key) {
       any filed in grants { filed.key == key }
     }
@@ -325,8 +329,8 @@ fn usable_grants(registry: Registry, broadcaster: Str, title: Str) -> List<Filed
   claim are_usable(result, registry, broadcaster, title)
 
   all = registry.grants_of(title)
-  own = all.filter(filed => registry.standing(filed.key.1, broadcaster) is :own)
-  open = all.filter(filed => registry.standing(filed.key.1, broadcaster) is :open)
+  own = all.filter(filed => registry.standing(contract_of(filed.key), broadcaster) is :own)
+  open = all.filter(filed => registry.standing(contract_of(filed.key), broadcaster) is :open)
   prove is_in_key_order(own) and is_in_key_order(open)
   own + open
 }
