@@ -2,6 +2,7 @@
 // they're compared by a key that leaves out the differences that a reader wouldn't notice.
 import unicode
 import server/store
+import ./old_versions { NameV3, NamesV3, key_to_v4 }
 
 // A title's key is part of a table's key, which may take 8,192 bytes. Normalizing can make a name
 // three times as long.
@@ -21,17 +22,24 @@ pub fn Name.read(written: Str) -> Name {
   Name { text, key }
 }
 
-// The spaces go first, since one could keep a letter from joining up with its accent.
-pub fn key_of(written: Str) -> Text { merge_look_alikes(folded(unicode.words(written).join(""))) }
+// Ignores spaces, invisible characters, case, how an accent was typed, and look-alikes. The spaces
+// go first, since one could keep a letter from joining up with its accent.
+//
+// Careful: keys are stored, and old_versions.stet upgrades old ones by this function, `visible` and
+// `merge_look_alikes`. To change what any of them returns, first give that module a copy of it as
+// it is, and then add a version there.
+pub fn key_of(written: Str) -> Text {
+  merge_look_alikes(unicode.name_key(visible(unicode.words(written).join(""))))
+}
 
-// Ignores case, invisible characters, how an accent was typed and how wide a space is.
-pub fn folded(written: Str) -> Text {
-  var visible = ""
+// Leaves out the characters that aren't drawn, but keeps spaces. See the warning on `key_of`.
+pub fn visible(written: Str) -> Text {
+  var kept = ""
   for character in written.chars {
-    if not is_invisible(character) { visible.push_char(character) }
+    if not is_invisible(character) { kept.push_char(character) }
   }
 
-  unicode.name_key(unicode.words(visible).join(" "))
+  kept
 }
 
 fn is_invisible(character: Char) -> Bool {
@@ -39,7 +47,8 @@ fn is_invisible(character: Char) -> Bool {
     or (unicode.category(character) is :control and not character.is_space())
 }
 
-// Takes a name that's been folded, and spells it with plain punctuation and letters.
+// Takes what `unicode.name_key` returns, and spells it with plain punctuation and letters. See the
+// warning on `key_of`.
 pub fn merge_look_alikes(name: Str) -> Text {
   if name.is_ascii() and not name.has('`') { return name }
 
@@ -95,68 +104,15 @@ pub fn Names.overlaps(self, other: Names) -> Bool {
   @keys.any(key => other.keys.has(key))
 }
 
-// Keys are stored, so a change to `key_of` needs a new version of these two, of `Usage` and of the
-// grants' keys. In version 3, a key had a space between its words. In version 2, it was only
-// folded. In version 1, it kept its control characters.
+// old_versions.stet has the versions before these.
 pub Name is store.Row {
   version = 4
-  fn upgrade(take old: NameV3) -> Name { Name { text: old.text, key: key_of(old.key) } }
+  fn upgrade(take old: NameV3) -> Name { Name { text: old.text, key: key_to_v4(old.key) } }
 }
 
 pub Names is store.Row {
   version = 4
   fn upgrade(take old: NamesV3) -> Names {
-    Names { texts: old.texts, keys: Set.of(old.keys.map(key => key_of(key))) }
+    Names { texts: old.texts, keys: Set.of(old.keys.map(key => key_to_v4(key))) }
   }
 }
-
-data NameV3 { text: Text, key: Text }
-data NamesV3 { texts: List<Text>, keys: Set<Text> }
-
-pub NameV3 is store.Row {
-  version = 3
-  fn upgrade(take old: NameV2) -> NameV3 {
-    NameV3 { text: old.text, key: merge_look_alikes(old.key) }
-  }
-}
-
-pub NamesV3 is store.Row {
-  version = 3
-
-  // Version 2 took "IT；DE" for one name. That now stands for IT and DE, and still for itself,
-  // since airings may have been accepted under it. What a grant shows doesn't change.
-  fn upgrade(take old: NamesV2) -> NamesV3 {
-    var keys = Set<Text>()
-    for key, text in old.text_by_key {
-      keys.add(merge_look_alikes(key))
-      for part in unicode.split_where(text, character => character is '；' | '，') {
-        part_key = merge_look_alikes(folded(part))
-        if not part_key.is_empty() { keys.add(part_key) }
-      }
-    }
-
-    NamesV3 { texts: old.text_by_key.values(), keys }
-  }
-}
-
-data NameV2 { text: Text, key: Text }
-data NamesV2 { text_by_key: Map<Text, Text> = Map() }
-
-pub NameV2 is store.Row {
-  version = 2
-  fn upgrade(take old: NameV1) -> NameV2 { NameV2 { text: old.text, key: folded(old.key) } }
-}
-
-pub NamesV2 is store.Row {
-  version = 2
-  fn upgrade(take old: NamesV1) -> NamesV2 {
-    var text_by_key = Map<Text, Text>()
-    for key, text in old.text_by_key { _ = text_by_key.get_or_insert(folded(key), text) }
-    NamesV2 { text_by_key }
-  }
-}
-
-data NameV1 { text: Text, key: Text }
-data NamesV1 { text_by_key: Map<Text, Text> }
-pub NameV1 is store.Row
-pub NamesV1 is store.Row

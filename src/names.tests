@@ -1,3 +1,5 @@
+import ./old_versions { NameV1, NameV2, NamesV1, NamesV2, key_to_v2, key_to_v3 }
+
 test "spellings that look alike are the same name" {
   written = each(
     "Amélie Returns",
@@ -163,18 +165,18 @@ test "a name that version 1 stored gets the key that it would get today" {
 
 test "a name that version 2 stored gets the key that it would get today" (letters: List<Letter>) {
   (plain, text) = spelled(letters)
-  expect upgraded_name(NameV2 { text, key: folded(text) }) == Name { text, key: key_of(plain) }
+  expect upgraded_name(NameV2 { text, key: key_to_v2(text) }) == Name { text, key: key_of(plain) }
 }
 
 test "a list that version 2 stored is shown as it was, and has each name that it lists today" {
   texts: List<Text> = ["IT；ＤＥ， ；fr", "d'Ivoire", "d’Ivoire", "A\u{37e}B"]
-  upgraded = upgraded_names(NamesV2 { text_by_key: Map.of(texts, text => (folded(text), text)) })
+  upgraded = upgraded_names(NamesV2 { text_by_key: Map.of(texts, text => (key_to_v2(text), text)) })
   expect upgraded.texts == texts
   expect upgraded.keys.keys() == ["it;de,;fr", "it", "de", "fr", "d'ivoire", "a;b"]
 }
 
 test "a name that version 3 stored gets the key that it would get today" (text: Text) {
-  key = merge_look_alikes(folded(text))
+  key = key_to_v3(key_to_v2(text))
   expect Name.upgrade(NameV3 { text, key }) == Name { text, key: key_of(text) }
   expect Names.upgrade(NamesV3 { texts: [text], keys: Set.of([key]) })
     == Names { texts: [text], keys: Set.of([key_of(text)]) }

@@ -3,7 +3,7 @@ import time { Date }
 import server/attachments
 import server/store
 import ./grant_keys { GrantKey, contract_of, line_of, title_of }
-import ./names
+import ./old_versions
 import ./rights { Grant, Move, Window }
 import ./term_sheet { Term }
 
@@ -47,15 +47,10 @@ pub type Registry {
 
 pub Registry is store.Tables {
   grants as store
-    .key_version(2, by: to_key_v2)
-    .key_version(3, by: to_key_v3)
-    .key_version(4, by: to_key_v4)
+    .key_version(2, by: old_versions.grant_to_v2)
+    .key_version(3, by: old_versions.grant_to_v3)
+    .key_version(4, by: old_versions.grant_to_v4)
 }
-
-// Each gives a key the same title that that version of `Name` gives its grant.
-fn to_key_v2(old: GrantKey) -> GrantKey? { (names.folded(old.0), old.1, old.2) }
-fn to_key_v3(old: GrantKey) -> GrantKey? { (names.merge_look_alikes(old.0), old.1, old.2) }
-fn to_key_v4(old: GrantKey) -> GrantKey? { (names.key_of(old.0), old.1, old.2) }
 
 pub fn Registry.new() -> Registry { Registry {} }
 

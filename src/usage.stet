@@ -1,7 +1,7 @@
 // Decides which rows of a report are accepted, and why each of the others is rejected.
 import server/store
 import ./grant_keys { GrantKey, contract_of, title_of }
-import ./names
+import ./old_versions { UsageV3, key_to_v4, retitled }
 import ./registry { Filed, Grants, Registry, is_filed_by_title, is_in_key_order }
 import ./report_file { Flaw, Reading, Row }
 import ./rights { Airing, Grant, licenses }
@@ -16,37 +16,13 @@ pub table Gap          | words: Str {
 
 pub data Usage { airing: Airing, grant: GrantKey }
 
-// `grant` has to follow the grants' keys through their versions.
+// old_versions.stet has the versions before this.
 pub Usage is store.Row {
   version = 4
   fn upgrade(take old: UsageV3) -> Usage {
-    (title, contract, line) = old.grant
-    Usage { airing: old.airing, grant: (names.key_of(title), contract, line) }
+    Usage { airing: old.airing, grant: retitled(old.grant, key_to_v4) }
   }
 }
-
-data UsageV3 { airing: Airing, grant: GrantKey }
-
-pub UsageV3 is store.Row {
-  version = 3
-  fn upgrade(take old: UsageV2) -> UsageV3 {
-    (title, contract, line) = old.grant
-    UsageV3 { airing: old.airing, grant: (names.merge_look_alikes(title), contract, line) }
-  }
-}
-
-data UsageV2 { airing: Airing, grant: GrantKey }
-
-pub UsageV2 is store.Row {
-  version = 2
-  fn upgrade(take old: UsageV1) -> UsageV2 {
-    (title, contract, line) = old.grant
-    UsageV2 { airing: old.airing, grant: (names.folded(title), contract, line) }
-  }
-}
-
-data UsageV1 { airing: Airing, grant: GrantKey }
-pub UsageV1 is store.Row
 
 // A rejection can't be made without its reason.
 pub type Rejection = unlicensed(Airing, Gap) | flawed(flaw: Flaw, text: Text)
