@@ -1,5 +1,4 @@
 // Takes a signed contract with its term sheet, and stores both or neither.
-import multipart
 import streams
 import server/attachments
 import server/http { Request, Response, SignedIn }
@@ -51,7 +50,7 @@ fn upload(manager: SignedIn<Text>, request: Request, body: http.Body) -> Respons
   )
 }
 
-fn read_sent(request: Request, form: multipart.Form) -> Sent {
+fn read_sent(request: Request, form: uploads.Form) -> Sent {
   (document, sheet) = (uploads.file_in(form, "contract"), uploads.file_in(form, "terms"))
   licensee = uploads.text_in(form, "licensee")
   (terms, hashes) = request.compute(() => {
