@@ -11,9 +11,10 @@ pub fn find(header: [Text], name: Str) -> Size {
   headings.find_where(heading => heading == name) else fail BadColumn.missing
 }
 
-// Whether a row has a line break that it may not have, so that its quotes are taken to be stray. A
-// whole row that they'd swallowed would leave commas in such a cell, or else too many cells.
-pub fn joins_rows(cells: [Text], width: Size) -> Bool {
+// The rule for rows of several lines: such a row has one cell for each column, and no cell with
+// both a line break and a comma. In any other, the quotes are taken to be stray, since a whole row
+// that they'd swallowed would leave commas in such a cell, or else too many cells.
+pub fn has_stray_quotes(cells: [Text], width: Size) -> Bool {
   cells.any(cell => has_line_break(cell) and (cells.size != width or cell.has(',')))
 }
 

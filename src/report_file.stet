@@ -34,93 +34,108 @@ data Layout { title: Size, territory: Size, medium: Size, air_date: Size, width:
 pub fn read(sent: [u8]) -> List<Row> {
   // Without a final LF, the reader would take a final CR for a line ending only on a rereading.
   file = concat([sent, "\n"])
-  var reader = new_reader(file), at: Size = 0
-  if next_row(edit reader, file, edit at) is not some(:row) {
+  var source = Source.new(file, first_line: 1, may_span_lines: true)
+  if source.next_row() is not some(:row) {
     fail bad_header("the report doesn't begin with a header row of CSV, in UTF-8")
   }
 
-  layout = read_header(reader.row)
+  layout = read_header(source.reader.row)
   var rows = List<Row>()
-  while next_row(edit reader, file, edit at) is some(outcome) {
-    if joins_rows(outcome, reader, layout.width) {
-      add_each_line(edit rows, reader.raw_lines(), reader.line, layout)
-    } else {
-      add_row(edit rows, reader.line, reading_of(outcome, reader, layout))
-    }
-  }
-
+  add_rows(edit rows, edit source, layout)
   rows
 }
 
-fn new_reader(file: [u8]) -> csv.LineReader {
+// If stray quotes have joined some lines, each of those is read again as a row by itself.
+fn add_rows(edit rows: List<Row>, edit source: Source, layout: Layout) {
+  while source.next_row() is some(outcome) {
+    is_joined = source.is_joined(outcome, layout.width)
+    if is_joined and source.may_span_lines {
+      var lines = Source.new(source.reader.raw_lines(), source.line(), may_span_lines: false)
+
+      // allow(may-not-terminate): it goes one level deep, since those rows can't span lines.
+      add_rows(edit rows, edit lines, layout)
+      continue
+    }
+
+    if rows.size == max_rows {
+      fail error.new(413, "a report may have at most {max_rows} rows")
+    }
+
+    reading = Reading.airing(
+      read_airing(outcome, source.reader.row, layout, is_joined)
+    ) catch flaw {
+      :flawed(flaw, source.reader.raw_lines().trim_end().utf8_lossy())
+    }
+
+    rows.push(Row { line: source.line(), reading })
+  }
+}
+
+// The lines of a report from `first_line` on, which `reader` has been given as far as `at`. Unless
+// `may_span_lines`, a row ends with its line, whatever quotes it leaves open.
+type Source {
+  lines: [u8],
+  first_line: Int,
+  may_span_lines: Bool,
+  reader: csv.LineReader,
+  at: Size = 0,
+}
+
+fn Source.new(lines: [u8], first_line: Int, may_span_lines: Bool) -> Source {
   var reader = csv.line_reader(',')
   reader.max_cells = max_columns
 
   // With these, a quote that's never closed spoils its own row, and not the rest of the file.
   reader.reread_after_error = true
-  reader.max_row_bytes = file.size
-  reader
+  reader.max_row_bytes = lines.size
+  Source { lines, first_line, may_span_lines, reader }
 }
 
-fn joins_rows(outcome: csv.LineResult, reader: csv.LineReader, width: Size) -> Bool {
-  if outcome is :row { return columns.joins_rows(reader.row, width) }
-  if not reader.raw_lines().trim_end().has('\n') { return false }
-
-  // An invalid row comes without its cells, but has some if it's only in another encoding.
-  text = reader.raw_lines().utf8_lossy()
-  var mended = csv.reader(text, ',')
-  mended.max_cells = max_columns
-  _ = mended.next() catch _ { return true }
-  columns.joins_rows(mended.row, width)
-}
-
-// Reads each line as a row by itself, whatever quotes it leaves open.
-fn add_each_line(edit rows: List<Row>, lines: [u8], first_line: Int, layout: Layout) {
-  var reader = new_reader(lines), at: Size = 0
-  while next_row(edit reader, lines, edit at, may_span_lines: false) is some(outcome) {
-    add_row(edit rows, first_line + reader.line - 1, reading_of(outcome, reader, layout))
-  }
-}
-
-fn add_row(edit rows: List<Row>, line: Int, take reading: Reading) {
-  if rows.size == max_rows {
-    fail error.new(413, "a report may have at most {max_rows} rows")
-  }
-
-  rows.push(Row { line, reading })
-}
-
-fn reading_of(outcome: csv.LineResult, reader: csv.LineReader, layout: Layout) -> Reading {
-  Reading.airing(read_airing(outcome, reader.row, layout)) catch flaw {
-    :flawed(flaw, reader.raw_lines().trim_end().utf8_lossy())
-  }
-}
-
-// Gives the reader lines from `at` on, until it has a row or finds one invalid.
-fn next_row(
-  edit reader: csv.LineReader,
-  file: [u8],
-  edit at: Size,
-  may_span_lines: Bool = true,
-) -> csv.LineResult? {
+// Gives the reader lines until it has a row or finds one invalid.
+fn Source.next_row(edit self) -> csv.LineResult? {
   loop {
-    outcome = if reader.reread_next() is some(reread) {
+    outcome = if @reader.reread_next() is some(reread) {
       reread
-    } else if (may_span_lines or not reader.is_mid_row())
-        and file[at..].find('\n') is some(length) {
-      line_start = at
-      at += length + 1
-      reader.add_line(file[line_start..at])
-    } else if reader.is_mid_row() {
-      reader.end()
+    } else if (@may_span_lines or not @reader.is_mid_row())
+        and @lines[@at..].find('\n') is some(length) {
+      line_start = @at
+      @at += length + 1
+      @reader.add_line(@lines[line_start..@at])
+    } else if @reader.is_mid_row() {
+      @reader.end()
     } else {
       return none
     }
 
     is_blank =
-      outcome is :row and reader.row.size == 1 and reader.raw_lines().utf8_lossy().is_blank()
+      outcome is :row and @reader.row.size == 1 and @reader.raw_lines().utf8_lossy().is_blank()
     if outcome is not :need_input and not is_blank { return outcome }
   }
+}
+
+// Returns the line of the report on which the last row starts.
+fn Source.line(self) -> Int { @first_line + @reader.line - 1 }
+
+// Whether stray quotes have joined lines into the last row. An invalid row of several lines keeps
+// them together only if its encoding is all that's wrong, and its cells keep the rule.
+fn Source.is_joined(self, outcome: csv.LineResult, width: Size) -> Bool {
+  if outcome is :invalid(_) and not @reader.raw_lines().trim_end().has('\n') { return false }
+  cells: [Text] = if outcome is :row {
+    @reader.row
+  } else {
+    mended_cells(@reader.raw_lines()) else return true
+  }
+
+  columns.has_stray_quotes(cells, width)
+}
+
+// The reader gives no cells for an invalid row, so this reads it again with its bad bytes replaced.
+fn mended_cells(row: [u8]) -> List<Text>? {
+  text = row.utf8_lossy()
+  var mended = csv.reader(text, ',')
+  mended.max_cells = max_columns
+  _ = mended.next() catch _ { return none }
+  mended.row
 }
 
 fn read_header(header: [Text]) -> Layout {
@@ -150,12 +165,12 @@ fn bad_header(reason: error.Sentence) -> error.Error {
   error.bad_request(reason, code: "bad_header")
 }
 
-fn read_airing(outcome: csv.LineResult, cells: [Text], layout: Layout) -> Airing {
+fn read_airing(outcome: csv.LineResult, cells: [Text], layout: Layout, is_joined: Bool) -> Airing {
   if outcome is :invalid(kind) { fail flaw_for(kind) }
   if cells.size != layout.width { fail Flaw.wrong_cell_count }
 
-  // Only an LF starts a new line, so rows that are joined across a lone CR can't be parted.
-  if columns.joins_rows(cells, layout.width) { fail Flaw.not_csv }
+  // A line that's still joined when it's read by itself has a lone CR, and only an LF parts lines.
+  if is_joined { fail Flaw.not_csv }
   Airing {
     title: Name.read(cells[layout.title]) catch _ { fail Flaw.bad_title },
     territory: Name.read(cells[layout.territory]) catch _ { fail Flaw.bad_territory },

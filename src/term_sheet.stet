@@ -45,7 +45,7 @@ pub fn read(file: [u8]) -> List<Term> {
 
   layout = read_header(rows.row)
   while next_row(edit rows) {
-    if columns.joins_rows(rows.row, layout.width) { fail joined_rows_on(rows.line) }
+    if columns.has_stray_quotes(rows.row, layout.width) { fail stray_quotes_on(rows.line) }
     if is_blank(rows.row) { continue }
     if terms.size == max_grants {
       fail error.new(413, "a term sheet may have at most {max_grants} grants")
@@ -144,7 +144,7 @@ fn mistake_on(line: Int, reason: error.Sentence) -> error.Error {
   mistake("line {line} of the term sheet: {reason}")
 }
 
-fn joined_rows_on(line: Int) -> error.Error {
+fn stray_quotes_on(line: Int) -> error.Error {
   rule: error.Sentence = "one cell for each column, and no cell with both a line break and a comma"
   mistake_on(line, "a quote may be stray, since a row of several lines must have {rule}")
 }
