@@ -2,7 +2,7 @@
 // breach isn't stored, so it goes by the grants and licensees of the moment.
 import ./grant_keys { GrantKey, contract_of }
 import ./registry { Filed, Registry }
-import ./report_log { ReportLog }
+import ./report_log { ReportLog, line_in_file }
 import ./rights { Airing }
 
 // `grant` is the exclusive one.
@@ -14,15 +14,13 @@ pub fn find_all(registry: Registry, log: ReportLog, id: Str, broadcaster: Str) -
   for row in log.usage.all().under(id) {
     airing = row.value().airing
     grant = rivals.find_breached(registry, airing) else continue
-    (_, line) = row.key()
-    found.push(Breach { line, airing, was_accepted: true, grant })
+    found.push(Breach { line: line_in_file(row.key()), airing, was_accepted: true, grant })
   }
 
   for row in log.rejections.all().under(id) {
     :unlicensed(airing, _) = row.value() else continue
     grant = rivals.find_breached(registry, airing) else continue
-    (_, line) = row.key()
-    found.push(Breach { line, airing, was_accepted: false, grant })
+    found.push(Breach { line: line_in_file(row.key()), airing, was_accepted: false, grant })
   }
 
   found.sort_by_int(breach => breach.line)

@@ -20,6 +20,8 @@ pub data Report { delivery: Delivery, rows_read: Size, accepted: Size, rejected:
 // A report's id, and a line of its file.
 pub type RowKey = (Text, Int)
 
+pub fn line_in_file(row: RowKey) -> Int { row.1 }
+
 pub data ReportIndexes {
   broadcaster: store.Index<Text>,
   counted_file: store.Index<(Text, Text)>,

@@ -6,7 +6,8 @@ import server/http { Request, Response, SignedIn }
 import server/sheets
 import server/verbs { Verbs }
 import ./breaches { Breach }
-import ./grant_keys { GrantKey, contract_of, line_of }
+import ./grant_keys { contract_of, line_of }
+import ./report_log { line_in_file }
 import ./rights { Airing }
 import ./state { State, database }
 import ./usage { Rejection }
@@ -27,8 +28,7 @@ fn download_rejected(_manager: SignedIn<Text>, request: Request, id: Str) -> Res
     _ = error.found(state.log.reports.get(id))
     var sheet = new_sheet(["code", "reason", "unread_row"])
     for row in state.log.rejections.all().under(id) {
-      (_, line) = row.key()
-      sheet.write_row(rejection_cells(line, row.value()))
+      sheet.write_row(rejection_cells(line_in_file(row.key()), row.value()))
     }
 
     sheets.download("rejected-{id}.csv", sheet)
@@ -47,8 +47,11 @@ fn download_accepted(_manager: SignedIn<Text>, request: Request, id: Str) -> Res
     _ = error.found(state.log.reports.get(id))
     var sheet = new_sheet(["contract", "contract_line"])
     for row in state.log.usage.all().under(id) {
-      ((_, line), used) = (row.key(), row.value())
-      sheet.write_row(airing_cells(line, used.airing) + grant_cells(used.grant))
+      used = row.value()
+      (contract, contract_line) = (contract_of(used.grant), line_of(used.grant))
+      sheet.write_row(
+        airing_cells(line_in_file(row.key()), used.airing) + [contract, "{contract_line}"]
+      )
     }
 
     sheets.download("accepted-{id}.csv", sheet)
@@ -68,14 +71,12 @@ fn download_breaches(_manager: SignedIn<Text>, request: Request, id: Str) -> Res
 }
 
 fn breach_cells(state: State, breach: Breach) -> List<Text> {
-  licensee = state.registry.licensee_of(contract_of(breach.grant))
-    else panic("an open grant makes no breach")
+  contract = contract_of(breach.grant)
+  licensee = state.registry.licensee_of(contract) else panic("an open grant makes no breach")
   holder = state.broadcasters.get(licensee) else panic("a licensee is a stored broadcaster")
-  verdict: Text = if breach.was_accepted { "accepted" } else { "rejected" }
+  verdict = if breach.was_accepted { "accepted" } else { "rejected" }
   airing_cells(breach.line, breach.airing)
-    + [verdict]
-    + grant_cells(breach.grant)
-    + [licensee, holder.name]
+    + [verdict, contract, "{line_of(breach.grant)}", licensee, holder.name]
 }
 
 // These hold names, which a spreadsheet mustn't take for numbers or dates.
@@ -96,5 +97,3 @@ fn new_sheet(last_headings: [Text]) -> csv.Writer {
 fn airing_cells(line: Int, airing: Airing) -> List<Text> {
   ["{line}", airing.title.text, airing.territory.text, airing.medium.text, "{airing.date}"]
 }
-
-fn grant_cells(grant: GrantKey) -> List<Text> { [contract_of(grant), "{line_of(grant)}"] }
